@@ -1,0 +1,14 @@
+# Notes
+
+## Open questions
+- **Does someone who holds two roles count twice?** SPEC.md doesn't say. Here they don't: "one director and two managers" always takes three people. That's the reading that approves less.
+- **What if two tests aren't enough?** That happens to SPEC.md's own example, once it has two directors and three managers. The command then says so, and suggests a split into more tests.
+- **What is "small"?** Here it's the lowest sum of everyone's points, given that interchangeable people get the same points. Unequal points could now and then be a little smaller.
+
+## Rules that must always hold
+1. The points approve exactly the groups that my rules approve.
+2. Someone whose consent never matters is pointed out and gets zero points, and nobody else is.
+3. I'm never told that no points exist without being shown groups that prove it.
+4. A suggested split approves exactly the groups that my rules approve.
+5. When one test is enough, interchangeable people get the same points, and no smaller such points would work.
+6. A line that can't be understood is refused, and never skipped or guessed at.
