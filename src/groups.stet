@@ -1,0 +1,42 @@
+// Sets of approvers.
+
+pub const max_people = 10  // This limit comes from SPEC.md.
+
+// An approver's position in the list of names.
+pub type Person = Int where 0 <= it < max_people
+pub type Headcount = Int where 0 <= it <= max_people
+
+// A set of people, with one bit for each. So the groups of n people are the numbers below 2^n.
+pub type Group = Int where 0 <= it < 1 << max_people
+
+pub fn only(person: Person) -> Group { 1 << person }
+
+pub fn has(group: Group, person: Person) -> Bool { (group & only(person)) != 0 }
+
+pub fn without(group: Group, person: Person) -> Group { group & ~only(person) }
+
+pub fn size(group: Group) -> Int { u16(group).count_ones() }
+
+pub fn members(group: Group) -> List<Person> {
+  var people = List<Person>()
+  for person in 0..max_people {
+    if has(group, person) { people.push(person) }
+  }
+
+  people
+}
+
+// Returns the group with `a` in the place of `b`, and `b` in the place of `a`.
+pub fn swapped(group: Group, a: Person, b: Person) -> Group {
+  claim has(result, a) == has(group, b) and has(result, b) == has(group, a)
+  claim every other: Person {
+    if other != a and other != b { has(result, other) == has(group, other) }
+  }
+
+  if has(group, a) == has(group, b) { group } else { group ^ only(a) ^ only(b) }
+}
+
+expect members(0b10_0000_0101) == [0, 2, 9]
+expect size(0b1101) == 3
+expect without(0b111, 1) == 0b101 and without(0b101, 1) == 0b101
+expect swapped(0b011, 0, 2) == 0b110
