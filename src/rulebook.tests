@@ -1,0 +1,91 @@
+const staff = "directors = A, B\nmanagers = C, D, E\n"
+
+// Lists the smallest approving groups, each as its members' names run together.
+fn approvers(text: Str) -> Text {
+  book = parse(text)
+  teams = book.policy.minimal_approved().map(group => {
+    groups.members(group).map(person => book.names[person]).join("")
+  })
+
+  teams.join(" ")
+}
+
+// Returns the message for a line that follows the two lines of staff.
+fn complaint(line: [u8]) -> Text {
+  _ = parse(concat([staff, line])) catch e { return e.message() }
+  "accepted"
+}
+
+test "a rule counts people in roles, or names them" {
+  expect approvers("{staff}approve: one director and two managers") == "ACD BCD ACE BCE ADE BDE"
+  expect approvers("{staff}approve: A, C, and D") == "ACD"
+  amount = each("all", "all of", "all three", "all 3 of", "3", "three of")
+  expect approvers("{staff}approve: {amount} managers") == "CDE"
+}
+
+test "any one rule is enough" {
+  expect approvers("{staff}approve: A and B\napprove: E\napprove: E and C") == "AB E"
+}
+
+test "a role can include other roles, and a role of one needs no count" {
+  expect approvers("{staff}senior staff = directors, C\napprove: 2 senior staff") == "AB AC BC"
+  expect approvers("president = P\napprove: president") == "P"
+  expect approvers("floor = A, B\n2 floor = C, D\napprove: 1 of 2 floor") == "C D"
+}
+
+test "nobody fills two places in one rule" {
+  expect approvers("x = A, B\ny = B, C\napprove: 1 x and 1 y") == "AB AC BC"
+  expect approvers("{staff}approve: C and one manager") == "CD CE"
+}
+
+test "comments, case and Windows files make no difference" {
+  expect approvers("\u{feff}# staff\r\nHeads = Ito\r\n\r\nAPPROVE:\tito  # alone\r\n") == "Ito"
+}
+
+test "Japanese names and full-width characters are read" {
+  expect approvers("部長＝佐藤　一郎、鈴木，髙橋\napprove：佐藤 一郎、１　部長")
+    == "佐藤 一郎鈴木 佐藤 一郎髙橋"
+}
+
+test "a file needs a rule" { expect parse(each("", staff)) fails :no_rules }
+
+test "each mistake is refused, with its line" {
+  (line, message) = each(
+    ("aprove: A", `expected "ROLE = NAME, NAME" or "approve: WHO and WHO"`),
+    ("A and B", `expected "ROLE = NAME, NAME" or "approve: WHO and WHO"`),
+    ("approve = A, B", `"approve" can't be the name of a role`),
+    ("x, y = A", `"x, y" can't be the name of a role`),
+    ("approve:", "a name is missing"),
+    ("approve: A and", "a name is missing"),
+    ("x = A,, B", "a name is missing"),
+    ("approve: A and B or C", `instead of "or", give each alternative its own "approve:" line`),
+    ("Managers = F", `"Managers" is already a person or a role`),
+    ("x = x", `"x" is already a person or a role`),
+    ("x = Sato, sato", `"sato" is listed twice, and two people can't share a name`),
+    ("x = F, G, H, I, J, K", `"K" is past the limit of 10 approvers`),
+    ("approve: 2 clerks", `"2 clerks" names no person or role from the lines above`),
+    ("approve: managers", `say how many, as in "one of managers" or "all of managers"`),
+    ("approve: 0 managers", `"0 managers" doesn't fit a role of 3 people`),
+    ("approve: 4 managers", `"4 managers" doesn't fit a role of 3 people`),
+    ("approve: all two managers", `"all two managers" doesn't fit a role of 3 people`),
+    (
+      "approve: A and A",
+      "no group can meet this rule, since each person fills only one place in it",
+    ),
+    ("x = \u{1b}[31m", "this has a control character in it"),
+    ("# note\rapprove: A", "this has a control character in it"),
+  )
+  expect complaint(line) == "line 3: {message}"
+}
+
+test "Shift JIS is refused" {
+  expect complaint([0x8d, 0xb2]) == "line 3: this isn't UTF-8 text"
+}
+
+test "a damaged file is refused, or gives a policy that the solvers accept" (at: u8, byte: u8?) {
+  var input = concat([staff, "top = directors, C # all\napprove: all 3 top and 1 manager, E\n"])
+  index = Int(at) % input.size
+  if byte is some(changed) { input[index] = changed } else { input.truncate(index) }
+  book = parse(input) catch _ { return }
+  expect not book.policy.approves(0) and book.policy.approves(book.policy.group_count() - 1)
+}
