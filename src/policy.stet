@@ -73,6 +73,20 @@ pub fn Policy.maximal_refused(self) -> List<Group> {
   })
 }
 
+// Finds people who, by each moving to the other group, would reverse the verdicts on both groups.
+pub fn Policy.movers_that_overturn(self, a: Group, b: Group) -> Group? {
+  can_move = a ^ b
+  var movers: Group = 0
+  while movers != can_move {
+    movers = (movers - can_move) & can_move  // This steps to the next subset of `can_move`.
+    if @approves(a ^ movers) != @approves(a) and @approves(b ^ movers) != @approves(b) {
+      return movers
+    }
+  }
+
+  none
+}
+
 fn Policy.groups_where(self, is_wanted: fn(Group) -> Bool) -> List<Group> {
   var found = List<Group>()
   for group in 0..@group_count() {

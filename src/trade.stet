@@ -34,7 +34,7 @@ pub fn Trade.refutes(self, policy: Policy) -> Bool {
 }
 
 // How many more of the refused groups than of the approved ones this person is in.
-fn Trade.extra_places(self, person: Person) -> Int {
+pub fn Trade.extra_places(self, person: Person) -> Int {
   claim result == places(@refused, person) - places(@approved, person)
 
   @refused.count(group => groups.has(group, person))
