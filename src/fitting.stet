@@ -2,7 +2,7 @@
 import ./groups { Group, Headcount }
 import ./points { Points }
 import ./policy { Policy }
-import ./simplex { Constraint }
+import ./simplex { Constraint, Vertex }
 
 pub data Demand { group: Group, should_pass: Bool }
 
@@ -36,6 +36,12 @@ pub fn Scale.smallest_points(self, demands: [Demand]) -> Points {
   Points { weights, threshold: values[@tiers.size] }
 }
 
+// Keeps one of each set of demands that this scale can't tell apart.
+pub fn Scale.distinct(self, demands: [Demand]) -> List<Demand> {
+  var seen = Set<Constraint>()
+  demands.filter(demand => seen.add(@constraint(demand)))
+}
+
 fn Scale.costs(self) -> List<Int> { @tiers.map(tier => groups.size(tier)) + [0] }
 
 fn Scale.constraint(self, demand: Demand) -> Constraint {
@@ -46,3 +52,22 @@ fn Scale.constraint(self, demand: Demand) -> Constraint {
     Constraint { coefficients: counts.map(count => -count) + [1], bound: 1 }
   }
 }
+
+// Demands that are known to be compatible, with fractional points that meet them. Adding one more
+// is much quicker than starting again.
+pub type Fit { pub readonly demands: List<Demand>, constraints: List<Constraint>, vertex: Vertex }
+
+pub fn Scale.empty_fit(self) -> Fit {
+  Fit { demands: [], constraints: [], vertex: Vertex.origin(@costs()) }
+}
+
+// Returns none if no points meet both the old demands and the new ones.
+pub fn Scale.extended(self, take fit: Fit, demands: [Demand]) -> Fit? {
+  fit.demands.extend(demands)
+  fit.constraints.append(demands.map(demand => @constraint(demand)))
+  fit.vertex.satisfy(fit.constraints) catch _ { return none }
+  fit
+}
+
+// Whether the fit's present points meet a demand, even one that they weren't asked to.
+pub fn Scale.meets(self, fit: Fit, demand: Demand) -> Bool { fit.vertex.meets(@constraint(demand)) }

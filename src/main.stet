@@ -5,6 +5,7 @@ import system
 import ./report
 import ./rulebook
 import ./solver
+import ./split
 
 // Converts approval rules into points for each approver and a passing total, or
 // shows that no such points exist. A rules file lists the roles, and then each
@@ -41,7 +42,8 @@ fn main() -> u8 {
 
   (answer, exit_code) = match solver.solve(book.policy) {
     :points(found) => (report.of_points(book, found), exit_points_found)
-    :impossible(evidence) => (report.of_impossible(book, evidence), exit_no_points)
+    :impossible(evidence) =>
+      (report.of_impossible(book, evidence, split.into_two(book.policy)), exit_no_points)
   }
 
   io.with_stdout(print => print(answer)) catch e {

@@ -41,7 +41,7 @@ test "prints points, and points out who is interchangeable and who never matters
   })
 }
 
-test "the example in SPEC.md has no points" with scenarios {
+test "the example in SPEC.md has no points, and splits into two tests" with scenarios {
   rules = """
     director = Sato
     managers = Tanaka, Ito, Kato
@@ -66,6 +66,18 @@ test "the example in SPEC.md has no points" with scenarios {
 
     Trading doesn't change their combined points, so with any points, at least one
     of the new groups would pass.
+
+    Split the rules into two tests, and approve a proposal that passes EITHER.
+
+      Approver        Test 1  Test 2
+      Sato                 2       0
+      Tanaka               1       0
+      Ito                  1       0
+      Kato                 1       0
+      Abe                  0       1
+      Ono                  0       1
+      Ueda                 0       1
+      Needed to pass       4       3
 
     """
   with_tool(() => {

@@ -3,6 +3,7 @@ import unicode
 import ./groups { Group }
 import ./points { Points }
 import ./rulebook { Rulebook }
+import ./split { Split }
 import ./trade { Trade }
 
 pub fn of_points(book: Rulebook, found: Points) -> Text {
@@ -10,8 +11,10 @@ pub fn of_points(book: Rulebook, found: Points) -> Text {
   (remarks_on_people(book) + [heading, points_table(book, ["Points"], [found])]).join("\n")
 }
 
-pub fn of_impossible(book: Rulebook, evidence: Trade) -> Text {
-  (remarks_on_people(book) + explain_trade(book, evidence)).join("\n")
+pub fn of_impossible(book: Rulebook, evidence: Trade, suggestion: Split?) -> Text {
+  (remarks_on_people(book) + explain_trade(book, evidence) + explain_split(book, suggestion)).join(
+    "\n"
+  )
 }
 
 fn remarks_on_people(book: Rulebook) -> List<Text> {
@@ -37,6 +40,20 @@ fn explain_trade(book: Rulebook, evidence: Trade) -> List<Text> {
     "They can trade members to form these groups, which all fail:\n"
       + group_lines(book, evidence.refused),
     "Trading doesn't change their combined points, so with any points, at least one\nof the new groups would pass.\n",
+  ]
+}
+
+fn explain_split(book: Rulebook, found: Split?) -> List<Text> {
+  suggestion = found else return ["Two tests aren't enough either.\n"]
+  needed = match suggestion.joining {
+    :any_test => "EITHER"
+    :every_test => "BOTH"
+  }
+
+  titles = List.filled_by(suggestion.tests.size, index => "Test {index + 1}")
+  [
+    "Split the rules into two tests, and approve a proposal that passes {needed}.\n",
+    points_table(book, titles, suggestion.tests),
   ]
 }
 

@@ -1,0 +1,117 @@
+// Splits a policy that has no points into tests that do.
+import ./fitting { Demand, Fit, Scale }
+import ./groups { Group }
+import ./points { Points, reaches_total }
+import ./policy { Policy }
+
+// Which of the tests a proposal has to pass.
+pub type Joining = any_test | every_test
+
+pub data Split { joining: Joining, tests: List<Points> }
+
+pub spec fn is_exact_split(split: Split, policy: Policy) -> Bool {
+  every group in 0..policy.group_count() {
+    policy.approves(group) == match split.joining {
+      :any_test => any part in split.tests { reaches_total(part, group) }
+      :every_test => every part in split.tests { reaches_total(part, group) }
+    }
+  }
+}
+
+fn Split.passes(self, group: Group) -> Bool {
+  match @joining {
+    :any_test => @tests.any(part => part.passes(group))
+    :every_test => @tests.all(part => part.passes(group))
+  }
+}
+
+fn Split.matches(self, policy: Policy) -> Bool {
+  claim result == is_exact_split(self, policy)
+
+  policy.group_count().all_below(group => @passes(group) == policy.approves(group))
+}
+
+fn Split.points_in_all(self) -> Int { @tests.sum(part => part.weights.sum()) }
+
+// Returns none only if no two tests match the policy. Interchangeable people get the same points
+// where that's possible.
+pub fn into_two(policy: Policy) -> Split? {
+  claim if result is some(found) { is_exact_split(found, policy) }
+
+  for scale in [Scale.by_class(policy), Scale.by_person(policy)] {
+    splits = Joining.all.filter_map(joining => Search(policy, scale, joining).two_tests())
+    best = splits.min_by(found => found.points_in_all()) else continue
+    if not best.matches(policy) { panic("the split doesn't match the policy") }
+    return best
+  }
+
+  none
+}
+
+// If any test is enough, each test has to fail all the refused groups, as `blank` does, and the
+// approved groups are shared out among the tests. If all are needed, it's the other way around.
+type Search { scale: Scale, joining: Joining, blank: Fit, to_share: List<Demand> }
+
+fn Search.new(policy: Policy, take scale: Scale, joining: Joining) -> Search {
+  demands = scale.distinct(fitting.demands_of(policy))
+  shares_approved = joining is :any_test
+  common = demands.filter(demand => demand.should_pass != shares_approved)
+  to_share = demands.filter(demand => demand.should_pass == shares_approved)
+  blank = scale.extended(scale.empty_fit(), common) else panic("demands of one kind can't conflict")
+  Search { scale, joining, blank, to_share }
+}
+
+fn Search.two_tests(self) -> Split? {
+  var dead_ends = List.filled(@to_share.size, 0)
+  (first, second) = try @share_out(@blank, @blank, edit dead_ends)
+  @finish([first, second])
+}
+
+// Tries every way to add the remaining demands to one fit or the other. Those that have led to the
+// most dead ends go first, so that a conflict isn't found again under each unrelated choice.
+fn Search.share_out(self, first: Fit, second: Fit, edit dead_ends: [Int]) -> (Fit, Fit)? {
+  var unmet = List.filled_by(@to_share.size, index => index)
+  unmet.retain(index => {
+    not @scale.meets(first, @to_share[index]) and not @scale.meets(second, @to_share[index])
+  })
+
+  unmet.sort_by(index => -dead_ends[index])
+  hardest = unmet.first() else return (first, second)
+
+  // A demand that leaves no choice is settled before any guess is made.
+  next = unmet.first_where(index => @placements(first, second, index).size < 2) else hardest
+  for (new_first, new_second) in @placements(first, second, next) {
+    if @share_out(new_first, new_second, edit dead_ends) is some(done) { return done }
+  }
+
+  dead_ends[next] += 1
+  none
+}
+
+fn Search.placements(self, first: Fit, second: Fit, index: Int) -> List<(Fit, Fit)> {
+  var pairs = List<(Fit, Fit)>()
+  if @scale.extended(first, [@to_share[index]]) is some(fit) { pairs.push((fit, second)) }
+  if @scale.extended(second, [@to_share[index]]) is some(fit) { pairs.push((first, fit)) }
+  pairs
+}
+
+// Gives each test the smallest whole points that do what the other tests leave undone.
+fn Search.finish(self, fits: [Fit]) -> Split {
+  var tests = List<Points>()
+  for index in 0..fits.size {
+    own = @to_share.filter(demand => {
+      not tests.any(earlier => earlier.passes(demand.group) == demand.should_pass)
+        and not fits[index + 1..].any(later => @scale.meets(later, demand))
+    })
+
+    if own.is_empty() { continue }
+
+    found = @scale.smallest_points(own + @blank.demands) catch _ {
+      panic("this test's fit meets all of these demands")
+    }
+
+    tests.push(found)
+  }
+
+  Split { joining: @joining, tests }
+}

@@ -1,0 +1,47 @@
+import random
+import ./rulebook
+import ./samples
+
+test "one from each of two roles becomes two tests that both have to pass" {
+  book = rulebook.parse("x = A, B\ny = C, D\nz = E\napprove: 1 x and 1 y")
+  found = into_two(book.policy) else panic("expected a split")
+  expect found.joining == :every_test
+  expect found.tests == [
+    Points { weights: [0, 0, 1, 1, 0], threshold: 1 },
+    Points { weights: [1, 1, 0, 0, 0], threshold: 1 },
+  ]
+  expect not Split { ..found, joining: :any_test }.matches(book.policy)
+}
+
+test "every policy for five people is split in two exactly when some two tests match it" {
+  set_time_limit(120s)
+  weighted = samples.lowest_sums_for_five().keys()
+  for verdicts in samples.tables_of_five() {
+    if weighted.has(verdicts) { continue }
+
+    stricter = weighted.filter(part => (part & verdicts) == part)
+    looser = weighted.filter(part => (part | verdicts) == part)
+    can_split = stricter.any(a => stricter.any(b => (a | b) == verdicts))
+      or looser.any(a => looser.any(b => (a & b) == verdicts))
+    match into_two(samples.policy_of_five(verdicts)) {
+      some(found) => expect can_split and found.tests.size == 2
+      none => expect not can_split
+    }
+  }
+}
+
+test "a policy for ten people that's made of two tests is split in two" (seed: u32, either: Bool) {
+  set_time_limit(120s)
+  var rng = random.new(seed)
+  a = samples.random_weighted_policy(edit rng)
+  b = samples.random_weighted_policy(edit rng)
+  policy = Policy(10, group => {
+    if either {
+      a.approves(group) or b.approves(group)
+    } else {
+      a.approves(group) and b.approves(group)
+    }
+  })
+
+  expect into_two(policy) is not none
+}
