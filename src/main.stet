@@ -43,7 +43,7 @@ fn main() -> u8 {
   (answer, exit_code) = match solver.solve(book.policy) {
     :points(found) => (report.of_points(book, found), exit_points_found)
     :impossible(evidence) =>
-      (report.of_impossible(book, evidence, split.into_two(book.policy)), exit_no_points)
+      (report.of_impossible(book, evidence, split.suggest(book.policy)), exit_no_points)
   }
 
   io.with_stdout(print => print(answer)) catch e {

@@ -85,6 +85,20 @@ test "the example in SPEC.md has no points, and splits into two tests" with scen
   })
 }
 
+test "the advice says how the tests are joined" with scenarios {
+  (rules, advice) = each(
+    ("approve: 1 x and 1 y", "into two tests, and approve a proposal that passes BOTH."),
+    ("approve: 1 x, 1 y and 1 z", "into 3 tests,\nand approve a proposal that passes ALL of them."),
+    (
+      "approve: 2 x\napprove: 2 y\napprove: 2 z",
+      "3 tests,\nand approve a proposal that passes ANY ONE",
+    ),
+  )
+  with_tool(() => {
+    expect run_command("", input: "x = A, B\ny = C, D\nz = E, F\n{rules}").stdout.contains(advice)
+  })
+}
+
 test "bad input exits with 2, and gives no answer" with scenarios {
   (arguments, input, message) = each(
     ("missing", "", `"missing": no such file or folder`),

@@ -11,7 +11,7 @@ pub fn of_points(book: Rulebook, found: Points) -> Text {
   (remarks_on_people(book) + [heading, points_table(book, ["Points"], [found])]).join("\n")
 }
 
-pub fn of_impossible(book: Rulebook, evidence: Trade, suggestion: Split?) -> Text {
+pub fn of_impossible(book: Rulebook, evidence: Trade, suggestion: Split) -> Text {
   (remarks_on_people(book) + explain_trade(book, evidence) + explain_split(book, suggestion)).join(
     "\n"
   )
@@ -43,18 +43,26 @@ fn explain_trade(book: Rulebook, evidence: Trade) -> List<Text> {
   ]
 }
 
-fn explain_split(book: Rulebook, found: Split?) -> List<Text> {
-  suggestion = found else return ["Two tests aren't enough either.\n"]
-  needed = match suggestion.joining {
-    :any_test => "EITHER"
-    :every_test => "BOTH"
+fn explain_split(book: Rulebook, suggestion: Split) -> List<Text> {
+  count = suggestion.tests.size
+  advice = if count == 2 {
+    "Split the rules into two tests, and approve"
+  } else {
+    "Two tests aren't enough either. Split the rules into {count} tests,\nand approve"
   }
 
-  titles = List.filled_by(suggestion.tests.size, index => "Test {index + 1}")
+  titles = List.filled_by(count, index => "Test {index + 1}")
   [
-    "Split the rules into two tests, and approve a proposal that passes {needed}.\n",
+    "{advice} a proposal that passes {tests_needed(suggestion.joining, count)}.\n",
     points_table(book, titles, suggestion.tests),
   ]
+}
+
+table tests_needed(joining: split.Joining, count: Int) -> Str {
+  :any_test   | 2 => "EITHER"
+  :any_test   | _ => "ANY ONE of them"
+  :every_test | 2 => "BOTH"
+  :every_test | _ => "ALL of them"
 }
 
 fn group_lines(book: Rulebook, teams: [Group]) -> Text {

@@ -1,4 +1,5 @@
 // Splits a policy that has no points into tests that do.
+import random
 import ./fitting { Demand, Fit, Scale }
 import ./groups { Group }
 import ./points { Points, reaches_total }
@@ -33,19 +34,40 @@ fn Split.matches(self, policy: Policy) -> Bool {
 
 fn Split.points_in_all(self) -> Int { @tests.sum(part => part.weights.sum()) }
 
-// Returns none only if no two tests match the policy. Interchangeable people get the same points
-// where that's possible.
-pub fn into_two(policy: Policy) -> Split? {
-  claim if result is some(found) { is_exact_split(found, policy) }
+// Uses more than two tests only if no two match the policy. The searches aren't proved, so
+// whatever they find is checked here.
+pub fn suggest(policy: Policy) -> Split {
+  claim is_exact_split(result, policy)
 
-  for scale in [Scale.by_class(policy), Scale.by_person(policy)] {
+  found = into_two(policy) else into_several(policy)
+  if not found.matches(policy) { panic("the split doesn't match the policy") }
+
+  found
+}
+
+// Equal points for interchangeable people come first, so they're used unless they take more tests.
+fn scales_to_try(policy: Policy) -> List<Scale> {
+  var scales: List<Scale> = [Scale.by_class(policy)]
+  scales.push_unique(Scale.by_person(policy))
+  scales
+}
+
+fn into_two(policy: Policy) -> Split? {
+  for scale in scales_to_try(policy) {
     splits = Joining.all.filter_map(joining => Search(policy, scale, joining).two_tests())
-    best = splits.min_by(found => found.points_in_all()) else continue
-    if not best.matches(policy) { panic("the split doesn't match the policy") }
-    return best
+    if splits.min_by(found => found.points_in_all()) is some(best) { return best }
   }
 
   none
+}
+
+// Finds few tests, though not always the fewest.
+fn into_several(policy: Policy) -> Split {
+  splits = scales_to_try(policy).flat_map(scale => {
+    Joining.all.filter_map(joining => Search(policy, copy scale, joining).several_tests())
+  })
+
+  splits.min_by(found => found.tests.size) else panic("each approved group can have its own test")
 }
 
 // If any test is enough, each test has to fail all the refused groups, as `blank` does, and the
@@ -95,6 +117,43 @@ fn Search.placements(self, first: Fit, second: Fit, index: Int) -> List<(Fit, Fi
   pairs
 }
 
+const packing_attempts = 8
+
+// How well the demands pack depends on their order, so this tries a few. The seed is fixed, so that
+// the same rules always get the same answer.
+fn Search.several_tests(self) -> Split? {
+  var rng = random.new(0), order = copy @to_share, fewest = try @pack(@to_share)
+  for _ in 1..packing_attempts {
+    rng.shuffle(edit order)
+    fits = try @pack(order)
+    if fits.size < fewest.size { fewest = fits }
+  }
+
+  @finish(fewest)
+}
+
+// Adds each demand to the first test that can take it, or else to a new one. Returns none if, on
+// this scale, a demand can't be met even by a test of its own.
+fn Search.pack(self, demands: [Demand]) -> List<Fit>? {
+  var fits = List<Fit>()
+  for demand in demands {
+    if not @add_to_first(edit fits, demand) {
+      fits.push(try @scale.extended(copy @blank, [demand]))
+    }
+  }
+
+  fits
+}
+
+fn Search.add_to_first(self, edit fits: [Fit], demand: Demand) -> Bool {
+  for edit fit in fits {
+    fit = @scale.extended(copy fit, [demand]) else continue
+    return true
+  }
+
+  false
+}
+
 // Gives each test the smallest whole points that do what the other tests leave undone.
 fn Search.finish(self, fits: [Fit]) -> Split {
   var tests = List<Points>()
@@ -106,7 +165,7 @@ fn Search.finish(self, fits: [Fit]) -> Split {
 
     if own.is_empty() { continue }
 
-    found = @scale.smallest_points(own + @blank.demands) catch _ {
+    found = @scale.smallest_points(own + copy @blank.demands) catch _ {
       panic("this test's fit meets all of these demands")
     }
 

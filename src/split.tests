@@ -45,3 +45,32 @@ test "a policy for ten people that's made of two tests is split in two" (seed: u
 
   expect into_two(policy) is not none
 }
+
+test "the example in SPEC.md takes three tests once there are two directors" {
+  book = rulebook.parse("""
+    directors = A, B
+    managers = C, D, E
+    section heads = F, G, H
+    auditor = I
+    approve: one director and two managers
+    approve: all three section heads
+    """)
+  found = suggest(book.policy)
+  expect found.tests.size == 3
+  expect found.tests.all(part => part.weights[8] == 0)
+}
+
+type Team = Int where 1 <= it < 256
+
+test "any list of teams gets a split, with points for just those who matter" (
+  first: Team,
+  others: List<Team>,
+) {
+  set_time_limit(120s)
+  teams = others + [first]
+  policy = Policy(8, group => teams.any(team => (group & team) == team))
+  found = suggest(policy)
+  for person in policy.people() {
+    expect found.tests.any(part => part.weights[person] != 0) == policy.matters(person)
+  }
+}
