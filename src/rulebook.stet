@@ -17,6 +17,7 @@ pub type Problem =
   | bad_role_name(Text)
   | name_taken(Text)
   | listed_twice(Text)
+  | resembles_role(Text)
   | too_many_people(Text)
   | unknown_name(Text)
   | missing_count(Text)
@@ -40,6 +41,7 @@ fn Problem.message(self) -> Text {
     :bad_role_name(name) => "\"{name}\" can't be the name of a role"
     :name_taken(name) => "\"{name}\" is already a person or a role"
     :listed_twice(name) => "\"{name}\" is listed twice, and two people can't share a name"
+    :resembles_role(name) => "instead of \"{name}\", write just the role's exact name"
     :too_many_people(name) => "\"{name}\" is past the limit of {groups.max_people} approvers"
     :unknown_name(phrase) => "\"{phrase}\" names no person or role from the lines above"
     :missing_count(role) => "say how many, as in \"one of {role}\" or \"all of {role}\""
@@ -109,6 +111,7 @@ fn Draft.add_role(edit self, name: Str, members: Str) {
 
 fn Draft.find_or_add_person(edit self, name: Str) -> Group {
   if @people.get(key_of(name)) is some(known) { return known }
+  if @find_counted_role(key_of(name)) is not none { fail Problem.resembles_role(name) }
   if @names.size == groups.max_people { fail Problem.too_many_people(name) }
 
   added = groups.only(@names.size)
@@ -127,25 +130,30 @@ fn Draft.parse_need(self, phrase: Str) -> Need {
   key = key_of(phrase)
   if @people.get(key) is some(person) { return Need { count: 1, among: person } }
 
-  // A role's name may itself begin with a number, so the longest name is tried first.
+  (amount, role) = @find_counted_role(key) else fail Problem.unknown_name(phrase)
+  role_size = groups.size(role)
+  count = match amount {
+    :unstated if role_size == 1 => 1
+    :unstated => fail Problem.missing_count(phrase)
+    :all => role_size
+    :all_of(stated) if stated == role_size => stated
+    :at_least(stated) if 1 <= stated <= role_size => stated
+    :all_of(_) | :at_least(_) => fail Problem.wrong_count(phrase, role_size)
+  }
+
+  Need { count, among: role }
+}
+
+// A role's name may itself begin with a number, so the longest name is tried first.
+fn Draft.find_counted_role(self, key: Str) -> (Amount, Group)? {
   words = unicode.words(key)
   for start in 0..min(words.size, max_amount_words + 1) {
     role = @find_role(words[start..].join(" ")) else continue
     amount = parse_amount(words[..start]) else continue
-    role_size = groups.size(role)
-    count = match amount {
-      :unstated if role_size == 1 => 1
-      :unstated => fail Problem.missing_count(phrase)
-      :all => role_size
-      :all_of(stated) if stated == role_size => stated
-      :at_least(stated) if 1 <= stated <= role_size => stated
-      :all_of(_) | :at_least(_) => fail Problem.wrong_count(phrase, role_size)
-    }
-
-    return Need { count, among: role }
+    return (amount, role)
   }
 
-  fail Problem.unknown_name(phrase)
+  none
 }
 
 // A final "s" may be added or left off, so that "one director" finds the role "directors".

@@ -62,6 +62,8 @@ test "each mistake is refused, with its line" {
     ("Managers = F", `"Managers" is already a person or a role`),
     ("x = x", `"x" is already a person or a role`),
     ("x = Sato, sato", `"sato" is listed twice, and two people can't share a name`),
+    ("x = director", `instead of "director", write just the role's exact name`),
+    ("x = all managers", `instead of "all managers", write just the role's exact name`),
     ("x = F, G, H, I, J, K", `"K" is past the limit of 10 approvers`),
     ("approve: 2 clerks", `"2 clerks" names no person or role from the lines above`),
     ("approve: managers", `say how many, as in "one of managers" or "all of managers"`),
