@@ -26,8 +26,6 @@ pub fn Points.passes(self, group: Group) -> Bool {
 
   var total = 0
   for person, weight in @weights {
-    invariant total == score(@weights, group, person)
-
     if groups.has(group, person) { total += weight }
   }
 

@@ -50,6 +50,8 @@ pub proof fn trade_rules_out(trade: Trade, policy: Policy, points: Points) {
   if is_exact(points, policy) {
     trading_keeps_the_score(trade.approved, trade.refused, points.weights, policy.headcount)
     combined_score_bounds(trade.approved, points.weights, points.threshold)
+
+    // That combined score is enough for every group, but the refused groups have less.
     combined_score_bounds(trade.refused, points.weights, points.threshold)
   }
 }
