@@ -18,6 +18,7 @@ pub type Problem =
   | name_taken(Text)
   | listed_twice(Text)
   | resembles_role(Text)
+  | used_too_early(Text)
   | too_many_people(Text)
   | unknown_name(Text)
   | missing_count(Text)
@@ -42,6 +43,8 @@ fn Problem.message(self) -> Text {
     :name_taken(name) => "\"{name}\" is already a person or a role"
     :listed_twice(name) => "\"{name}\" is listed twice, and two people can't share a name"
     :resembles_role(name) => "instead of \"{name}\", write just the role's exact name"
+    :used_too_early(name) =>
+      "\"{name}\" was read as a person, so define this role above the lines that use it"
     :too_many_people(name) => "\"{name}\" is past the limit of {groups.max_people} approvers"
     :unknown_name(phrase) => "\"{phrase}\" names no person or role from the lines above"
     :missing_count(role) => "say how many, as in \"one of {role}\" or \"all of {role}\""
@@ -83,10 +86,12 @@ fn Draft.add_line(edit self, bytes: [u8]) {
   line = unicode.trim(unicode.split_where(whole_line, c => c is '#' | '＃')[0])
   if line.is_empty() { return }
 
-  if unicode.split_where(line, c => c is ':' | '：') is [label, needs] {
+  clauses = unicode.split_where(line, c => c is ':' | '：')
+  if clauses is [label, needs] {
     if key_of(label) != "approve" { fail Problem.unknown_form }
     @add_rule(needs)
-  } else if unicode.split_where(line, c => c is '=' | '＝') is [role, members] {
+  } else if clauses.size == 1
+      and unicode.split_where(line, c => c is '=' | '＝') is [role, members] {
     @add_role(unicode.trim(role), members)
   } else {
     fail Problem.unknown_form
@@ -107,6 +112,18 @@ fn Draft.add_role(edit self, name: Str, members: Str) {
 
   if @roles.has(key) or @people.has(key) { fail Problem.name_taken(name) }
   @roles[key] = role
+  if @person_mistaken_for(role) is some(person) { fail Problem.used_too_early(person) }
+}
+
+// Finds someone from outside a role whose name, such as "2 managers", reads as a use of that role.
+fn Draft.person_mistaken_for(self, role: Group) -> Text? {
+  for person, name in @names {
+    if not groups.has(role, person) and @find_counted_role(key_of(name)) is some((_, found)) {
+      if found == role { return name }
+    }
+  }
+
+  none
 }
 
 fn Draft.find_or_add_person(edit self, name: Str) -> Group {

@@ -53,6 +53,7 @@ test "each mistake is refused, with its line" {
   (line, message) = each(
     ("aprove: A", `expected "ROLE = NAME, NAME" or "approve: WHO and WHO"`),
     ("A and B", `expected "ROLE = NAME, NAME" or "approve: WHO and WHO"`),
+    ("x = A, B approve: A approve: B", `expected "ROLE = NAME, NAME" or "approve: WHO and WHO"`),
     ("approve = A, B", `"approve" can't be the name of a role`),
     ("x, y = A", `"x, y" can't be the name of a role`),
     ("approve:", "a name is missing"),
@@ -78,6 +79,16 @@ test "each mistake is refused, with its line" {
     ("# note\rapprove: A", "this has a control character in it"),
   )
   expect complaint(line) == "line 3: {message}"
+}
+
+test "a role that's used above its own line isn't taken for a person" {
+  early = each("auditor", "2 auditors", "all auditors")
+  expect complaint("x = {early}, A\nauditors = F, G\napprove: {early}")
+    == "line 4: \"{early}\" was read as a person, so define this role above the lines that use it"
+}
+
+test "a role's own member may go by its title" {
+  expect approvers("directors = Director, Deputy\napprove: director") == "Director"
 }
 
 test "Shift JIS is refused" {
