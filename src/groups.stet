@@ -9,15 +9,42 @@ pub type Headcount = Int where 0 <= it <= max_people
 // A set of people, with one bit for each. So the groups of n people are the numbers below 2^n.
 pub type Group = Int where 0 <= it < 1 << max_people
 
-pub fn only(person: Person) -> Group { 1 << person }
+pub const everyone: Group = (1 << max_people) - 1
 
-pub fn has(group: Group, person: Person) -> Bool { (group & only(person)) != 0 }
+pub fn only(person: Person) -> Group {
+  claim every other: Person { has(result, other) == (other == person) }
 
-pub fn without(group: Group, person: Person) -> Group { group & ~only(person) }
+  1 << person
+}
 
-pub fn size(group: Group) -> Int { u16(group).count_ones() }
+pub fn has(group: Group, person: Person) -> Bool {
+  claim result == ((group >> person) % 2 == 1)
+
+  (group & (1 << person)) != 0
+}
+
+pub spec fn is_within(part: Group, whole: Group) -> Bool { (part & whole) == part }
+
+pub fn without(group: Group, person: Person) -> Group {
+  claim every other: Person {
+    has(result, other) == (has(group, other) and other != person)
+  }
+
+  group & ~only(person)
+}
+
+pub fn size(group: Group) -> Int {
+  claim result == range_list(0, max_people).count(person => has(group, person))
+
+  u16(group).count_ones()
+}
 
 pub fn members(group: Group) -> List<Person> {
+  claim every person: Person { result.has(person) == has(group, person) }
+  claim every later in 0..result.size {
+    every earlier in 0..later { result[earlier] < result[later] }
+  }
+
   var people = List<Person>()
   for person in 0..max_people {
     if has(group, person) { people.push(person) }
