@@ -1,6 +1,6 @@
 // Reads a rules file. README.md describes the format.
 import unicode
-import ./groups { Group }
+import ./groups { Group, Person }
 import ./policy { Policy }
 import ./quorum { Need, Quorum }
 
@@ -56,26 +56,28 @@ fn Problem.message(self) -> Text {
 
 pub fn parse(input: [u8]) -> Rulebook {
   var draft = Draft {}
-  contents = input.strip_prefix("\u{feff}") else input
-  for index, line in contents.split('\n').list() {
-    draft.add_line(line) catch problem { fail RulesError.bad_line(index + 1, problem) }
+  for index, bytes in lines_of(input) {
+    draft.add_line(read_line(bytes)) catch problem { fail RulesError.bad_line(index + 1, problem) }
   }
 
   if draft.quorums.is_empty() { fail RulesError.no_rules }
 
-  policy = Policy(draft.names.size, group => draft.quorums.any(quorum => quorum.is_met_by(group)))
-  Rulebook { names: draft.names, policy }
+  policy = Policy(draft.people.size, group => draft.quorums.any(quorum => quorum.is_met_by(group)))
+  Rulebook { names: draft.people.map(person => person.text), policy }
 }
 
-// What the lines so far have said. The maps are keyed by `key_of`.
-type Draft {
-  names: List<Text> = [],
-  people: Map<Text, Group> = Map(),
-  roles: Map<Text, Group> = Map(),
-  quorums: List<Quorum> = [],
+fn lines_of(input: [u8]) -> List<[u8]> {
+  (input.strip_prefix("\u{feff}") else input).split('\n').list()
 }
 
-fn Draft.add_line(edit self, bytes: [u8]) {
+// A name or a part of a rule, as it's written, and by the `key_of` that it's compared by.
+data Item { text: Text, key: Text }
+
+fn Item.new(text: Str) -> Item { Item { text, key: key_of(text) } }
+
+type Line = blank | role(title: Item, members: List<Item>) | rule(parts: List<Item>)
+
+fn read_line(bytes: [u8]) -> Line {
   whole_line = bytes.trim().utf8() else fail Problem.not_utf8
 
   // Comments are checked too, or a stray kind of line break in one could hide the rule after it.
@@ -84,78 +86,89 @@ fn Draft.add_line(edit self, bytes: [u8]) {
   }
 
   line = unicode.trim(unicode.split_where(whole_line, c => c is '#' | '＃')[0])
-  if line.is_empty() { return }
+  if line.is_empty() { return :blank }
 
   clauses = unicode.split_where(line, c => c is ':' | '：')
-  if clauses is [label, needs] {
-    if key_of(label) != "approve" { fail Problem.unknown_form }
-    @add_rule(needs)
-  } else if clauses.size == 1
-      and unicode.split_where(line, c => c is '=' | '＝') is [role, members] {
-    @add_role(unicode.trim(role), members)
-  } else {
-    fail Problem.unknown_form
+  if clauses is [label, parts] and key_of(label) == "approve" { return :rule(items_of(parts)) }
+  if clauses.size > 1 { fail Problem.unknown_form }
+
+  [name, members] = unicode.split_where(line, c => c is '=' | '＝') else fail Problem.unknown_form
+  title = Item(unicode.trim(name))
+  if title.key == "approve" or title.key.contains(":") or items_of(name).size != 1 {
+    fail Problem.bad_role_name(title.text)
+  }
+
+  :role(title, items_of(members))
+}
+
+// What the lines so far have said. Each role is under its title's key.
+type Draft { people: List<Item> = [], roles: Map<Text, Group> = Map(), quorums: List<Quorum> = [] }
+
+fn Draft.add_line(edit self, line: Line) {
+  match line {
+    :blank => {}
+    :role(title, members) => @add_role(title, members)
+    :rule(parts) => @add_rule(parts)
   }
 }
 
-fn Draft.add_role(edit self, name: Str, members: Str) {
-  key = key_of(name)
-  if key == "approve" or key.contains(":") or items_of(name).size != 1 {
-    fail Problem.bad_role_name(name)
-  }
-
+fn Draft.add_role(edit self, title: Item, members: [Item]) {
   var role: Group = 0, listed = Set<Text>()
-  for member in items_of(members) {
-    if not listed.add(key_of(member)) { fail Problem.listed_twice(member) }
-    role |= @roles.get(key_of(member)) else @find_or_add_person(member)
+  for member in members {
+    if not listed.add(member.key) { fail Problem.listed_twice(member.text) }
+    role |= @roles.get(member.key) else groups.only(@find_or_add_person(member))
   }
 
-  if @roles.has(key) or @people.has(key) { fail Problem.name_taken(name) }
-  @roles[key] = role
-  if @person_mistaken_for(role) is some(person) { fail Problem.used_too_early(person) }
+  if @roles.has(title.key) or @find_person(title.key) is not none {
+    fail Problem.name_taken(title.text)
+  }
+
+  @roles[title.key] = role
+  if @person_mistaken_for(role) is some(name) { fail Problem.used_too_early(name) }
 }
 
 // Finds someone from outside a role whose name, such as "2 managers", reads as a use of that role.
 fn Draft.person_mistaken_for(self, role: Group) -> Text? {
-  for person, name in @names {
-    if not groups.has(role, person) and @find_counted_role(key_of(name)) is some((_, found)) {
-      if found == role { return name }
+  for person, name in @people {
+    if not groups.has(role, person) and @find_counted_role(name.key) is some((_, found)) {
+      if found == role { return name.text }
     }
   }
 
   none
 }
 
-fn Draft.find_or_add_person(edit self, name: Str) -> Group {
-  if @people.get(key_of(name)) is some(known) { return known }
-  if @find_counted_role(key_of(name)) is not none { fail Problem.resembles_role(name) }
-  if @names.size == groups.max_people { fail Problem.too_many_people(name) }
+fn Draft.find_person(self, key: Str) -> Person? { try @people.find_where(name => name.key == key) }
 
-  added = groups.only(@names.size)
-  @names.push(name)
-  @people[key_of(name)] = added
-  added
+fn Draft.find_or_add_person(edit self, name: Item) -> Person {
+  if @find_person(name.key) is some(known) { return known }
+  if @find_counted_role(name.key) is not none { fail Problem.resembles_role(name.text) }
+  if @people.size == groups.max_people { fail Problem.too_many_people(name.text) }
+
+  @people.push(name)
+  @people.size - 1
 }
 
-fn Draft.add_rule(edit self, text: Str) {
-  needs = items_of(text).map(phrase => @parse_need(phrase))
+fn Draft.add_rule(edit self, parts: [Item]) {
+  needs = parts.map(part => @parse_need(part))
   @quorums.push(Quorum.of(needs) else fail Problem.too_few_people)
 }
 
 // Reads a phrase such as "Sato", "2 of managers" or "all three section heads".
-fn Draft.parse_need(self, phrase: Str) -> Need {
-  key = key_of(phrase)
-  if @people.get(key) is some(person) { return Need { count: 1, among: person } }
+fn Draft.parse_need(self, phrase: Item) -> Need {
+  if @find_person(phrase.key) is some(person) {
+    return Need { count: 1, among: groups.only(person) }
+  }
 
-  (amount, role) = @find_counted_role(key) else fail Problem.unknown_name(phrase)
+  (amount, role) = @find_counted_role(phrase.key) else fail Problem.unknown_name(phrase.text)
   role_size = groups.size(role)
   count = match amount {
     :unstated if role_size == 1 => 1
-    :unstated => fail Problem.missing_count(phrase)
+    :unstated => fail Problem.missing_count(phrase.text)
     :all => role_size
     :all_of(stated) if stated == role_size => stated
     :at_least(stated) if 1 <= stated <= role_size => stated
-    :all_of(_) | :at_least(_) => fail Problem.wrong_count(phrase, role_size)
+    :all_of(_) | :at_least(_) => fail Problem.wrong_count(phrase.text, role_size)
   }
 
   Need { count, among: role }
@@ -201,15 +214,15 @@ fn parse_number(word: Str) -> Int? {
 }
 
 // Splits a list at each comma, "and" or ", and".
-fn items_of(list: Str) -> List<Text> {
-  var items = List<Text>()
+fn items_of(list: Str) -> List<Item> {
+  var items = List<Item>()
   for index, part in unicode.split_where(list, c => c is ',' | '，' | '、' | '､') {
     var words = unicode.words(part)
     if words.any(word => key_of(word) == "or") { fail Problem.uses_or }
     if index > 0 and words is [first, ..] and key_of(first) == "and" { _ = words.remove(0) }
     for item in words.split_where(word => key_of(word) == "and") {
       if item.is_empty() { fail Problem.empty_item }
-      items.push(item.join(" "))
+      items.push(Item(item.join(" ")))
     }
   }
 
