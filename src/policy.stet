@@ -7,6 +7,9 @@ pub type Policy { pub readonly headcount: Headcount, verdicts: List<Bool> }
   where verdicts.size == 1 << headcount
 
 pub fn Policy.new(headcount: Headcount, approves: fn(Group) -> Bool) -> Policy {
+  claim result.headcount == headcount
+  claim every group in 0..1 << headcount { result.approves(group) == approves(group) }
+
   Policy { headcount, verdicts: List.filled_by(1 << headcount, group => approves(group)) }
 }
 

@@ -1,10 +1,21 @@
 // Reads a rules file. README.md describes the format.
+part meaning
+
 import unicode
 import ./groups { Group, Person }
 import ./policy { Policy }
-import ./quorum { Need, Quorum }
+import ./quorum { Need, Quorum, can_fill }
 
-pub data Rulebook { names: List<Text>, policy: Policy } where names.size == policy.headcount
+pub type Rulebook {
+  pub readonly names: List<Text>,
+  pub readonly policy: Policy,
+  drafts: ProofOnly<List<Draft>>,  // What had been said before each line, and then at the end.
+} where names.size == policy.headcount
+  claim @drafts.last() is some(draft) and @names == draft.people.map(person => person.text)
+  // A group is approved exactly when it can fill the places of some rule.
+  claim @drafts.last() is some(draft) and every group in 0..@policy.group_count() {
+    @policy.approves(group) == any rule in draft.quorums { can_fill(rule.needs, group) }
+  }
 
 pub type RulesError = bad_line(number: Int, problem: Problem) | no_rules
 
@@ -55,15 +66,35 @@ fn Problem.message(self) -> Text {
 }
 
 pub fn parse(input: [u8]) -> Rulebook {
+  // Starting from nothing, every line is understood and takes effect, in order.
+  claim if succeeds {
+    result.drafts.size == lines_of(input).size + 1 and identical(result.drafts[0], Draft {})
+  }
+
+  claim if succeeds {
+    every at, bytes in lines_of(input) {
+      read_line(bytes) returns line and takes_in(result.drafts[at], line, result.drafts[at + 1])
+    }
+  }
+
   var draft = Draft {}
-  for index, bytes in lines_of(input) {
+  spec var drafts: List<Draft> = [draft]
+  lines = lines_of(input)
+  for index, bytes in lines {
+    invariant drafts.size == index + 1 and identical(drafts[0], Draft {})
+    invariant identical(drafts[index], draft)
+    invariant every at in 0..index {
+      read_line(lines[at]) returns line and takes_in(drafts[at], line, drafts[at + 1])
+    }
+
     draft.add_line(read_line(bytes)) catch problem { fail RulesError.bad_line(index + 1, problem) }
+    spec drafts = drafts + [draft]
   }
 
   if draft.quorums.is_empty() { fail RulesError.no_rules }
 
   policy = Policy(draft.people.size, group => draft.quorums.any(quorum => quorum.is_met_by(group)))
-  Rulebook { names: draft.people.map(person => person.text), policy }
+  Rulebook { names: draft.people.map(person => person.text), policy, drafts: proof_only(drafts) }
 }
 
 fn lines_of(input: [u8]) -> List<[u8]> {
@@ -103,8 +134,13 @@ fn read_line(bytes: [u8]) -> Line {
 
 // What the lines so far have said. Each role is under its title's key.
 type Draft { people: List<Item> = [], roles: Map<Text, Group> = Map(), quorums: List<Quorum> = [] }
+  // The same name is never two people.
+  claim @people.all_distinct(person => person.key)
+  claim @people.size <= groups.max_people
 
 fn Draft.add_line(edit self, line: Line) {
+  claim if succeeds { takes_in(old self, line, self) }
+
   match line {
     :blank => {}
     :role(title, members) => @add_role(title, members)
@@ -113,8 +149,14 @@ fn Draft.add_line(edit self, line: Line) {
 }
 
 fn Draft.add_role(edit self, title: Item, members: [Item]) {
+  claim if succeeds { defines_role(old self, title, members, self) }
+
   var role: Group = 0, listed = Set<Text>()
-  for member in members {
+  for at, member in members {
+    invariant identical(@roles, old @roles) and @quorums == old @quorums
+    invariant introduces(old self, members[..at], @people)
+    invariant holds_just(role, members[..at], @roles, @people)
+
     if not listed.add(member.key) { fail Problem.listed_twice(member.text) }
     role |= @roles.get(member.key) else groups.only(@find_or_add_person(member))
   }
@@ -141,6 +183,12 @@ fn Draft.person_mistaken_for(self, role: Group) -> Text? {
 fn Draft.find_person(self, key: Str) -> Person? { try @people.find_where(name => name.key == key) }
 
 fn Draft.find_or_add_person(edit self, name: Item) -> Person {
+  claim identical(self, Draft { ..old self, people: @people })
+  claim if succeeds { result < @people.size and @people[result].key == name.key }
+  claim if succeeds {
+    @people == if is_among(name, old @people) { old @people } else { old @people + [name] }
+  }
+
   if @find_person(name.key) is some(known) { return known }
   if @find_counted_role(name.key) is not none { fail Problem.resembles_role(name.text) }
   if @people.size == groups.max_people { fail Problem.too_many_people(name.text) }
@@ -150,12 +198,19 @@ fn Draft.find_or_add_person(edit self, name: Item) -> Person {
 }
 
 fn Draft.add_rule(edit self, parts: [Item]) {
+  claim if succeeds { adds_rule(old self, parts, self) }
+
   needs = parts.map(part => @parse_need(part))
   @quorums.push(Quorum.of(needs) else fail Problem.too_few_people)
 }
 
 // Reads a phrase such as "Sato", "2 of managers" or "all three section heads".
 fn Draft.parse_need(self, phrase: Item) -> Need {
+  claim if succeeds { asks_for(self, phrase, result) }
+  claim every need: Need {
+    if asks_for(self, phrase, need) { succeeds }
+  }
+
   if @find_person(phrase.key) is some(person) {
     return Need { count: 1, among: groups.only(person) }
   }

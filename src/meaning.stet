@@ -1,0 +1,80 @@
+// What each line of a rules file means, once it's been read into items. Only claims use these.
+part of rulebook
+
+spec fn takes_in(before: Draft, line: Line, after: Draft) -> Bool {
+  match line {
+    :blank => identical(after, before)
+    :role(title, members) => defines_role(before, title, members, after)
+    :rule(parts) => adds_rule(before, parts, after)
+  }
+}
+
+// A new role holds the people in its list, and those of the roles in its list. Nothing else
+// changes, except that people who are listed for the first time become approvers.
+spec fn defines_role(before: Draft, title: Item, members: [Item], after: Draft) -> Bool {
+  not before.roles.has(title.key)
+    and after.roles.get(title.key) is some(role)
+    and holds_just(role, members, before.roles, after.people)
+    and introduces(before, members, after.people)
+    and (every key: Text {
+      key == title.key or after.roles.get(key) == before.roles.get(key)
+    })
+    and after.quorums == before.quorums
+}
+
+spec fn holds_just(role: Group, members: [Item], roles: Map<Text, Group>, people: [Item]) -> Bool {
+  every person: Person {
+    groups.has(role, person) == any member in members { stands_for(member, person, roles, people) }
+  }
+}
+
+spec fn stands_for(member: Item, person: Person, roles: Map<Text, Group>, people: [Item]) -> Bool {
+  match roles.get(member.key) {
+    some(inner) => groups.has(inner, person)
+    none => person < people.size and people[person].key == member.key
+  }
+}
+
+spec fn introduces(before: Draft, members: [Item], people: [Item]) -> Bool {
+  before.people.is_prefix_of(people)
+    and (every member in members { before.roles.has(member.key) or is_among(member, people) })
+    and every person in before.people.size..people.size {
+      members.has(people[person]) and not before.roles.has(people[person].key)
+    }
+}
+
+spec fn is_among(name: Item, people: [Item]) -> Bool {
+  any person in people { person.key == name.key }
+}
+
+// A rule is added to the earlier ones, with a need for each of its parts.
+spec fn adds_rule(before: Draft, parts: [Item], after: Draft) -> Bool {
+  after.quorums.last() is some(added)
+    and after.quorums == before.quorums + [added]
+    and added.needs.size == parts.size
+    and (every i, part in parts { asks_for(before, part, added.needs[i]) })
+    and after.people == before.people
+    and identical(after.roles, before.roles)
+}
+
+// A part that names a person asks for that person. Any other asks for some number of a role.
+spec fn asks_for(draft: Draft, part: Item, need: Need) -> Bool {
+  if is_among(part, draft.people) {
+    need.count == 1 and any person: Person {
+      draft.people.get(person)?.key == part.key and need.among == groups.only(person)
+    }
+  } else {
+    draft.find_counted_role(part.key) is some((amount, role))
+      and need.among == role
+      and is_count_of(amount, groups.size(role), need.count)
+  }
+}
+
+spec fn is_count_of(amount: Amount, role_size: Int, count: Int) -> Bool {
+  match amount {
+    :unstated => count == 1 and role_size == 1
+    :all => count == role_size
+    :all_of(stated) => count == stated and role_size == stated
+    :at_least(stated) => count == stated and 1 <= stated <= role_size
+  }
+}
