@@ -1,12 +1,26 @@
 // The approval rules as a verdict for every group, and what those verdicts say about each person.
-import ./groups { Group, Headcount, Person }
+import ./groups { Group, Headcount, Person, is_within }
 
-// The solvers expect what every rules file gives: the empty group is refused, everyone together is
-// approved, and one more consent never undoes an approval.
+// The searches rely on these claims.
 pub type Policy { pub readonly headcount: Headcount, verdicts: List<Bool> }
   where verdicts.size == 1 << headcount
+  // The empty group is refused, and everyone together is approved.
+  claim not @verdicts[0] and @verdicts[@verdicts.size - 1]
+  // More consents never undo an approval.
+  claim every larger in 0..@verdicts.size {
+    every group in 0..@verdicts.size {
+      if @verdicts[group] and is_within(group, larger) { @verdicts[larger] }
+    }
+  }
 
 pub fn Policy.new(headcount: Headcount, approves: fn(Group) -> Bool) -> Policy {
+  proved require not approves(0) and approves((1 << headcount) - 1)
+  proved require every larger: Group {
+    every group: Group {
+      if approves(group) and is_within(group, larger) { approves(larger) }
+    }
+  }
+
   claim result.headcount == headcount
   claim every group in 0..1 << headcount { result.approves(group) == approves(group) }
 

@@ -15,6 +15,24 @@ pub spec fn can_fill(needs: [Need], group: Group) -> Bool {
   }
 }
 
+// A rule stays met when people join the group, or when those who are in none of its roles leave.
+pub proof fn stays_filled(needs: [Need], before: Group, after: Group) {
+  require can_fill(needs, before)
+  require every need in needs { is_within(before & need.among, after) }
+  claim can_fill(needs, after)
+
+  if needs.last() is some(need) {
+    others = needs[..needs.size - 1]
+    prove every chosen: Group {
+      if is_within(chosen, before & need.among) and can_fill(others, before & ~chosen) {
+        is_within(chosen, after & need.among) and can_fill(others, after & ~chosen)
+      }
+    } by {
+      stays_filled(others, before & ~chosen, after & ~chosen)
+    }
+  }
+}
+
 // Each person fills only one place. By Hall's marriage theorem, a group can fill every place
 // exactly when it has enough people for each combination of the needs, so those are what's kept.
 pub type Quorum { pub readonly needs: List<Need>, combined_needs: List<Need> }

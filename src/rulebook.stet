@@ -2,9 +2,9 @@
 part meaning
 
 import unicode
-import ./groups { Group, Person }
+import ./groups { Group, Person, is_within }
 import ./policy { Policy }
-import ./quorum { Need, Quorum, can_fill }
+import ./quorum { Need, Quorum, can_fill, stays_filled }
 
 pub type Rulebook {
   pub readonly names: List<Text>,
@@ -93,7 +93,7 @@ pub fn parse(input: [u8]) -> Rulebook {
 
   if draft.quorums.is_empty() { fail RulesError.no_rules }
 
-  policy = Policy(draft.people.size, group => draft.quorums.any(quorum => quorum.is_met_by(group)))
+  policy = draft.policy()
   Rulebook { names: draft.people.map(person => person.text), policy, drafts: proof_only(drafts) }
 }
 
@@ -106,7 +106,8 @@ data Item { text: Text, key: Text }
 
 fn Item.new(text: Str) -> Item { Item { text, key: key_of(text) } }
 
-type Line = blank | role(title: Item, members: List<Item>) | rule(parts: List<Item>)
+type Items = List<Item> where it.size > 0
+type Line = blank | role(title: Item, members: Items) | rule(parts: Items)
 
 fn read_line(bytes: [u8]) -> Line {
   whole_line = bytes.trim().utf8() else fail Problem.not_utf8
@@ -137,6 +138,36 @@ type Draft { people: List<Item> = [], roles: Map<Text, Group> = Map(), quorums: 
   // The same name is never two people.
   claim @people.all_distinct(person => person.key)
   claim @people.size <= groups.max_people
+  // Roles hold only these people. Each rule asks for someone, and they could meet it together.
+  claim every _, role in @roles { 0 < role < 1 << @people.size }
+  claim every rule in @quorums {
+    rule.needs.size > 0 and can_fill(rule.needs, groups.everyone)
+  }
+  claim every rule in @quorums {
+    every need in rule.needs { need.count > 0 and need.among < 1 << @people.size }
+  }
+
+fn Draft.policy(self) -> Policy {
+  require not @quorums.is_empty()
+  claim result.headcount == @people.size
+  claim every group in 0..result.group_count() {
+    result.approves(group) == any rule in @quorums { can_fill(rule.needs, group) }
+  }
+
+  proof stays_filled(@quorums[0].needs, groups.everyone, (1 << @people.size) - 1)
+  prove every rule in @quorums { not can_fill(rule.needs, 0) }
+  prove every rule in @quorums {
+    every larger: Group {
+      every group: Group {
+        if can_fill(rule.needs, group) and is_within(group, larger) { can_fill(rule.needs, larger) }
+      }
+    }
+  } by {
+    stays_filled(rule.needs, group, larger)
+  }
+
+  Policy(@people.size, group => @quorums.any(quorum => quorum.is_met_by(group)))
+}
 
 fn Draft.add_line(edit self, line: Line) {
   claim if succeeds { takes_in(old self, line, self) }
@@ -148,12 +179,13 @@ fn Draft.add_line(edit self, line: Line) {
   }
 }
 
-fn Draft.add_role(edit self, title: Item, members: [Item]) {
+fn Draft.add_role(edit self, title: Item, members: Items) {
   claim if succeeds { defines_role(old self, title, members, self) }
 
   var role: Group = 0, listed = Set<Text>()
   for at, member in members {
     invariant identical(@roles, old @roles) and @quorums == old @quorums
+    invariant role < 1 << @people.size and (at == 0 or role > 0)
     invariant introduces(old self, members[..at], @people)
     invariant holds_just(role, members[..at], @roles, @people)
 
@@ -197,7 +229,7 @@ fn Draft.find_or_add_person(edit self, name: Item) -> Person {
   @people.size - 1
 }
 
-fn Draft.add_rule(edit self, parts: [Item]) {
+fn Draft.add_rule(edit self, parts: Items) {
   claim if succeeds { adds_rule(old self, parts, self) }
 
   needs = parts.map(part => @parse_need(part))
@@ -207,6 +239,7 @@ fn Draft.add_rule(edit self, parts: [Item]) {
 // Reads a phrase such as "Sato", "2 of managers" or "all three section heads".
 fn Draft.parse_need(self, phrase: Item) -> Need {
   claim if succeeds { asks_for(self, phrase, result) }
+  claim if succeeds { result.count > 0 and result.among < 1 << @people.size }
   claim every need: Need {
     if asks_for(self, phrase, need) { succeeds }
   }
@@ -231,6 +264,10 @@ fn Draft.parse_need(self, phrase: Item) -> Need {
 
 // A role's name may itself begin with a number, so the longest name is tried first.
 fn Draft.find_counted_role(self, key: Str) -> (Amount, Group)? {
+  claim if result is some((_, found)) {
+    any _, role in @roles { role == found }
+  }
+
   words = unicode.words(key)
   for start in 0..min(words.size, max_amount_words + 1) {
     role = @find_role(words[start..].join(" ")) else continue
