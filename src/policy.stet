@@ -1,4 +1,6 @@
 // The approval rules as a verdict for every group, and what those verdicts say about each person.
+part proofs/interchange
+
 import ./groups { Group, Headcount, Person, is_within }
 
 // The searches rely on these claims.
@@ -32,10 +34,21 @@ pub fn Policy.group_count(self) -> Int { 1 << @headcount }
 pub fn Policy.approves(self, group: Group) -> Bool { @verdicts[group] }
 
 // Whether this person's consent ever changes a verdict.
-pub fn Policy.matters(self, person: Person) -> Bool {
-  claim result == any group in 0..@group_count() {
-    @approves(group) != @approves(groups.without(group, person))
+pub spec fn has_a_say(policy: Policy, person: Person) -> Bool {
+  any group in 0..policy.group_count() {
+    policy.approves(group) != policy.approves(groups.without(group, person))
   }
+}
+
+// Whether each of the two can always stand in for the other.
+pub spec fn can_swap(policy: Policy, a: Person, b: Person) -> Bool {
+  a < policy.headcount and b < policy.headcount and every group in 0..policy.group_count() {
+    policy.approves(group) == policy.approves(groups.swapped(group, a, b))
+  }
+}
+
+pub fn Policy.matters(self, person: Person) -> Bool {
+  claim result == has_a_say(self, person)
 
   for group in 0..@group_count() {
     if @approves(group) != @approves(groups.without(group, person)) { return true }
@@ -44,12 +57,9 @@ pub fn Policy.matters(self, person: Person) -> Bool {
   false
 }
 
-// Whether each of the two can always stand in for the other.
 pub fn Policy.are_interchangeable(self, a: Person, b: Person) -> Bool {
   require a < @headcount and b < @headcount
-  claim result == every group in 0..@group_count() {
-    @approves(group) == @approves(groups.swapped(group, a, b))
-  }
+  claim result == can_swap(self, a, b)
 
   for group in 0..@group_count() {
     if @approves(group) != @approves(groups.swapped(group, a, b)) { return false }
@@ -58,19 +68,76 @@ pub fn Policy.are_interchangeable(self, a: Person, b: Person) -> Bool {
   true
 }
 
-pub fn Policy.people(self) -> List<Person> { groups.members(@group_count() - 1) }
+pub fn Policy.people(self) -> List<Person> {
+  claim every person: Person { result.has(person) == (person < @headcount) }
+
+  groups.members(@group_count() - 1)
+}
+
+// The people whose consent never matters.
+pub fn Policy.bystanders(self) -> Group {
+  claim every person: Person {
+    groups.has(result, person) == (person < @headcount and not has_a_say(self, person))
+  }
+
+  @people_where(person => not @matters(person))
+}
+
+// Everyone who is interchangeable with this person, who is one of them.
+fn Policy.class_of(self, person: Person) -> Group {
+  require person < @headcount
+  claim every other: Person { groups.has(result, other) == can_swap(self, person, other) }
+
+  @people_where(other => @are_interchangeable(person, other))
+}
 
 // Sorts the people who matter into classes of interchangeable people.
 pub fn Policy.classes(self) -> List<Group> {
-  var classes = List<Group>()
-  for person in @people().filter(each_one => @matters(each_one)) {
-    match classes.find_where(class => @are_interchangeable(groups.members(class)[0], person)) {
-      some(index) => classes[index] |= groups.only(person)
-      none => classes.push(groups.only(person))
+  // Everyone who matters is in one class, and nobody else is in any.
+  claim every person in 0..groups.max_people {
+    result.count(class => groups.has(class, person))
+      == Int(person < @headcount and has_a_say(self, person))
+  }
+
+  claim every class in result { is_whole_class(self, class) }
+
+  var classes = List<Group>(), placed = @bystanders()
+  proof bystanders_are_closed(self, placed)
+  for person in 0..@headcount {
+    invariant every class in classes { is_whole_class(self, class) }
+    invariant every other in 0..person { groups.has(placed, other) }
+    invariant every other in 0..groups.max_people {
+      classes.count(class => groups.has(class, other))
+        == Int(groups.has(placed, other) and has_a_say(self, other))
     }
+
+    invariant every other in 0..groups.max_people {
+      if groups.has(placed, other) {
+        other < @headcount
+      } else {
+        other >= @headcount or has_a_say(self, other)
+      }
+    }
+
+    invariant is_closed(self, placed)
+
+    if groups.has(placed, person) { continue }
+    class = @class_of(person)
+    proof class_is_whole(self, person, class)
+    classes.push(class)
+    placed |= class
   }
 
   classes
+}
+
+// Whether each member is interchangeable with all the others, and with nobody outside.
+pub spec fn is_whole_class(policy: Policy, class: Group) -> Bool {
+  class != 0 and every member: Person {
+    every other: Person {
+      if groups.has(class, member) { groups.has(class, other) == can_swap(policy, member, other) }
+    }
+  }
 }
 
 // Lists the approved groups that can't spare anyone.
@@ -108,6 +175,19 @@ fn Policy.groups_where(self, is_wanted: fn(Group) -> Bool) -> List<Group> {
   var found = List<Group>()
   for group in 0..@group_count() {
     if is_wanted(group) { found.push(group) }
+  }
+
+  found
+}
+
+inline fn Policy.people_where(self, is_wanted: fn(Person) -> Bool) -> Group {
+  var found: Group = 0
+  for person in 0..@headcount {
+    invariant every other: Person {
+      groups.has(found, other) == (other < person and is_wanted(other))
+    }
+
+    if is_wanted(person) { found |= groups.only(person) }
   }
 
   found

@@ -6,6 +6,7 @@ fn chief_and_a_deputy() -> Policy {
 test "finds whose consent matters" {
   policy = chief_and_a_deputy()
   expect policy.people().map(person => policy.matters(person)) == [true, true, false, true]
+  expect policy.bystanders() == 0b0100
 }
 
 test "classes hold interchangeable people, and leave out those who don't matter" {

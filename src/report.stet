@@ -17,17 +17,27 @@ pub fn of_impossible(book: Rulebook, evidence: Trade, suggestion: Split) -> Text
   )
 }
 
+const classes_heading = "Interchangeable approvers:\n"
+const bystanders_heading = "Consent never matters, so zero points:\n"
+
 fn remarks_on_people(book: Rulebook) -> List<Text> {
-  var paragraphs = List<Text>()
-  classes = book.policy.classes().filter(class => groups.size(class) > 1)
-  if not classes.is_empty() {
-    paragraphs.push("Interchangeable approvers:\n" + group_lines(book, classes))
+  // It names each class of two or more, then the bystanders, and says nothing else.
+  spec shared_classes = book.policy.classes().filter(class => groups.size(class) > 1)
+  spec idle = book.policy.bystanders()
+  claim result.size == Int(shared_classes.size > 0) + Int(idle != 0)
+  claim if shared_classes.size > 0 {
+    result.first() == paragraph(book, classes_heading, shared_classes)
   }
 
-  bystanders = book.policy.people().filter(person => not book.policy.matters(person))
-  if not bystanders.is_empty() {
-    names = bystanders.map(person => book.names[person]).join(", ")
-    paragraphs.push("Consent never matters, so zero points:\n  {names}\n")
+  claim if idle != 0 { result.last() == paragraph(book, bystanders_heading, [idle]) }
+
+  var paragraphs = List<Text>()
+  classes = book.policy.classes().filter(class => groups.size(class) > 1)
+  if not classes.is_empty() { paragraphs.push(paragraph(book, classes_heading, classes)) }
+
+  bystanders = book.policy.bystanders()
+  if bystanders != 0 {
+    paragraphs.push(paragraph(book, bystanders_heading, [bystanders]))
   }
 
   paragraphs
@@ -36,9 +46,12 @@ fn remarks_on_people(book: Rulebook) -> List<Text> {
 fn explain_trade(book: Rulebook, evidence: Trade) -> List<Text> {
   [
     "No points can match these rules.\n",
-    "Each of these groups is approved:\n" + group_lines(book, evidence.approved),
-    "They can trade members to form these groups, which all fail:\n"
-      + group_lines(book, evidence.refused),
+    paragraph(book, "Each of these groups is approved:\n", evidence.approved),
+    paragraph(
+      book,
+      "They can trade members to form these groups, which all fail:\n",
+      evidence.refused,
+    ),
     "Trading doesn't change their combined points, so with any points, at least one\nof the new groups would pass.\n",
   ]
 }
@@ -63,6 +76,10 @@ table tests_needed(joining: split.Joining, count: Int) -> Str {
   :any_test   | _ => "ANY ONE of them"
   :every_test | 2 => "BOTH"
   :every_test | _ => "ALL of them"
+}
+
+fn paragraph(book: Rulebook, heading: Str, teams: [Group]) -> Text {
+  heading + group_lines(book, teams)
 }
 
 fn group_lines(book: Rulebook, teams: [Group]) -> Text {
