@@ -1,6 +1,6 @@
 // What the workflow system supports: points for each approver, and a passing total.
 import ./groups { Group }
-import ./policy { Policy }
+import ./policy { Policy, can_swap, has_a_say }
 
 pub data Points { weights: List<Int>, threshold: Int } where weights.size <= groups.max_people
 
@@ -18,6 +18,25 @@ pub spec fn reaches_total(points: Points, group: Group) -> Bool {
 pub spec fn is_exact(points: Points, policy: Policy) -> Bool {
   points.weights.size == policy.headcount and every group in 0..policy.group_count() {
     reaches_total(points, group) == policy.approves(group)
+  }
+}
+
+// Each test has points for everyone, and none below zero. Someone has zero in all the tests exactly
+// when their consent never matters.
+pub spec fn zeros_are_right(tests: [Points], policy: Policy) -> Bool {
+  (every part in tests {
+    part.weights.size == policy.headcount and every weight in part.weights { weight >= 0 }
+  })
+    and every person in 0..policy.headcount {
+      has_a_say(policy, person) == any part in tests { part.weights[person] != 0 }
+    }
+}
+
+pub spec fn is_evenhanded(points: Points, policy: Policy) -> Bool {
+  points.weights.size == policy.headcount and every a in 0..policy.headcount {
+    every b in 0..policy.headcount {
+      if can_swap(policy, a, b) { points.weights[a] == points.weights[b] }
+    }
   }
 }
 
@@ -39,9 +58,43 @@ pub fn Points.matches(self, policy: Policy) -> Bool {
     and policy.group_count().all_below(group => @passes(group) == policy.approves(group))
 }
 
+pub fn have_right_zeros(tests: [Points], policy: Policy) -> Bool {
+  claim result == zeros_are_right(tests, policy)
+
+  tests.all(
+    part => part.weights.size == policy.headcount and part.weights.all(weight => weight >= 0)
+  )
+    and policy.headcount.all_below(person => {
+      policy.matters(person) == tests.any(part => part.weights[person] != 0)
+    })
+}
+
+// Whether interchangeable people have the same points.
+pub fn Points.treats_alike(self, policy: Policy) -> Bool {
+  claim result == is_evenhanded(self, policy)
+
+  @weights.size == policy.headcount and policy.headcount.all_below(a => {
+    policy.headcount.all_below(
+      b => @weights[a] == @weights[b] or not policy.are_interchangeable(a, b)
+    )
+  })
+}
+
 test "points match a policy only if they agree on every group" {
   any_two = Policy(3, group => groups.size(group) >= 2)
   expect Points { weights: [2, 3, 2], threshold: 4 }.matches(any_two)
   expect not Points { weights: [2, 3, 2], threshold: each(3, 5) }.matches(any_two)
   expect not Points { weights: [1, 1, 1, 0], threshold: 2 }.matches(any_two)
+}
+
+test "points that approve the right groups can still have wrong zeros, or be uneven" {
+  first_two = Policy(3, group => (group & 0b011) == 0b011)
+  plain = Points { weights: [1, 1, 0], threshold: 2 }
+  expect have_right_zeros([plain], first_two) and plain.treats_alike(first_two)
+
+  padded = Points { weights: [3, 3, each(1, -1)], threshold: 5 }
+  expect padded.matches(first_two) and not have_right_zeros([plain, padded], first_two)
+
+  uneven = Points { weights: [2, 1, 0], threshold: 3 }
+  expect uneven.matches(first_two) and not uneven.treats_alike(first_two)
 }

@@ -1,17 +1,25 @@
-// Words an answer for the person who will enter it in the workflow system.
+// Words an answer for the person who will enter it in the workflow system. A caller has to prove
+// that the answer is right for these rules.
 import unicode
 import ./groups { Group }
-import ./points { Points }
+import ./points { Points, is_evenhanded, is_exact, zeros_are_right }
 import ./rulebook { Rulebook }
-import ./split { Split }
-import ./trade { Trade }
+import ./split { Split, is_exact_split }
+import ./trade { Trade, is_failing_trade }
 
 pub fn of_points(book: Rulebook, found: Points) -> Text {
+  proved require is_exact(found, book.policy)
+  proved require zeros_are_right([found], book.policy) and is_evenhanded(found, book.policy)
+
   heading = "These points approve exactly the same groups as the rules.\n"
   (remarks_on_people(book) + [heading, points_table(book, ["Points"], [found])]).join("\n")
 }
 
 pub fn of_impossible(book: Rulebook, evidence: Trade, suggestion: Split) -> Text {
+  proved require is_failing_trade(evidence, book.policy)
+  proved require is_exact_split(suggestion, book.policy)
+  proved require zeros_are_right(suggestion.tests, book.policy)
+
   (remarks_on_people(book) + explain_trade(book, evidence) + explain_split(book, suggestion)).join(
     "\n"
   )

@@ -1,7 +1,7 @@
 // Turns a policy into points, or into a trade that shows there are none.
 import ./fitting { Scale }
 import ./groups { Group }
-import ./points { Points, is_exact }
+import ./points { Points, have_right_zeros, is_evenhanded, is_exact, zeros_are_right }
 import ./policy { Policy }
 import ./trade { Trade, is_failing_trade, trade_rules_out }
 
@@ -10,10 +10,8 @@ pub type Solution = points(Points) | impossible(Trade)
 // The searches aren't proved, so whatever they find is checked here.
 pub fn solve(policy: Policy) -> Solution {
   claim if result is :points(found) { is_exact(found, policy) }
-  claim if result is :points(found) {
-    every person in 0..policy.headcount { (found.weights[person] != 0) == policy.matters(person) }
-  }
-
+  claim if result is :points(found) { zeros_are_right([found], policy) }
+  claim if result is :points(found) { is_evenhanded(found, policy) }
   claim if result is :impossible(evidence) { is_failing_trade(evidence, policy) }
 
   // Nobody is sent to redesign a rule that some points would have handled.
@@ -33,9 +31,8 @@ pub fn solve(policy: Policy) -> Solution {
   }
 
   if not found.matches(policy) { panic("the points don't match the policy") }
-  if policy.headcount.any_below(person => (found.weights[person] != 0) != policy.matters(person)) {
-    panic("the wrong people have zero points")
-  }
+  if not have_right_zeros([found], policy) { panic("the wrong people have zero points") }
+  if not found.treats_alike(policy) { panic("interchangeable people have unequal points") }
 
   :points(found)
 }

@@ -2,7 +2,7 @@
 import random
 import ./fitting { Demand, Fit, Scale }
 import ./groups { Group }
-import ./points { Points, reaches_total }
+import ./points { Points, have_right_zeros, reaches_total, zeros_are_right }
 import ./policy { Policy }
 
 // Which of the tests a proposal has to pass.
@@ -38,9 +38,11 @@ fn Split.points_in_all(self) -> Int { @tests.sum(part => part.weights.sum()) }
 // whatever they find is checked here.
 pub fn suggest(policy: Policy) -> Split {
   claim is_exact_split(result, policy)
+  claim zeros_are_right(result.tests, policy)
 
   found = into_two(policy) else into_several(policy)
   if not found.matches(policy) { panic("the split doesn't match the policy") }
+  if not have_right_zeros(found.tests, policy) { panic("the wrong people have zero points") }
 
   found
 }
