@@ -71,3 +71,9 @@ pub fn Scale.extended(self, take fit: Fit, demands: [Demand]) -> Fit? {
 
 // Whether the fit's present points meet a demand, even one that they weren't asked to.
 pub fn Scale.meets(self, fit: Fit, demand: Demand) -> Bool { fit.vertex.meets(@constraint(demand)) }
+
+test "a tier's points count once for each of its members" {
+  scale = Scale { headcount: 4, tiers: [0b0001, 0b1110] }
+  demands = [Demand { group: 0b0011, should_pass: true }, Demand { group: 0, should_pass: false }]
+  expect scale.smallest_points(demands) == Points { weights: [1, 0, 0, 0], threshold: 1 }
+}

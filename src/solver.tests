@@ -1,4 +1,5 @@
 import random
+import ./exhaustive
 import ./samples
 
 test "a chief and either deputy, with a bystander" {
@@ -30,6 +31,36 @@ test "points for ten people are recovered, and are equal for interchangeable peo
       expect policy.are_interchangeable(a, b) == (found.weights[a] == found.weights[b])
     }
   }
+}
+
+// Of the points with the lowest sum, these have to come first in the order of the names. Returns
+// how many have that sum.
+fn expect_smallest(policy: Policy) -> Int {
+  :points(found) = solve(policy) else panic("expected points")
+  rivals = exhaustive.all_weights(policy, found.weights.sum())
+  expect rivals.min_by(weights => (weights.sum(), weights[..])) == found.weights
+  rivals.size
+}
+
+test "no smaller points would work for ten people" (seed: u32) {
+  set_time_limit(120s)
+  var rng = random.new(seed)
+  _ = expect_smallest(samples.random_weighted_policy(edit rng))
+}
+
+// Few drawn policies have a tie, or need more than one try at rounding the linear program's answer.
+test "the points are the smallest where that's hardest" {
+  (listed, threshold, ties) = each(
+    ([8, 6, 12, 14, 8, 15, 14, 2, 10, 5], 26, 2),
+    ([24, 21, 4, 16, 23, 15, 13, 20, 11, 6], 114, 2),
+    ([32, 20, 45, 43, 37, 7, 1, 12, 3, 22], 115, 2),
+    ([4, 6, 10, 10, 1, 6, 4, 6, 11, 6], 19, 1),
+    ([20, 8, 18, 8, 10, 10, 18, 5, 14, 19], 91, 1),
+    ([15, 6, 22, 21, 25, 4, 2, 8, 4, 15], 47, 2),
+    ([19, 13, 2, 8, 11, 4, 34, 13, 7, 37], 94, 1),
+  )
+  weights = if each(false, true) { listed.reversed() } else { copy listed[..] }
+  expect expect_smallest(Policy(10, group => samples.total(weights, group) >= threshold)) == ties
 }
 
 test "a magic square's rows trade into its columns" {
