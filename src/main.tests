@@ -1,6 +1,7 @@
 // These tests run the real main on a simulated machine.
 import random
 import server/scenarios { CommandResult, run_command, start_command }
+import ./groups
 import ./offices { Office }
 import ./samples
 
@@ -142,6 +143,20 @@ test "drawn files reach each kind of answer, and the limit of ten people" with s
   expect drawn.any(office => office.names.size == 10)
 }
 
+test "longer evidence is printed when no two groups are enough" with scenarios {
+  set_time_limit(120s)
+  square = samples.magic_square()
+  names = List.filled_by(9, person => "P{person}")
+  var office = Office { text: "staff = {names.join(", ")}\n", names }
+  for team in square.minimal_approved() {
+    office.text.add("approve: {groups.members(team).map(person => names[person]).join(", ")}\n")
+    office.teams.add(team)
+  }
+
+  expect not has_trade_between_two(office.verdicts())
+  with_tool(() => { expect check_answer(office) != "points" })
+}
+
 // Returns the kind of answer that was printed.
 fn check_answer(office: Office) -> Text {
   run = run_command("", input: office.text)
@@ -205,6 +220,21 @@ fn check_trade(output: Str, names: [Text], approved: [Bool]) {
   for person in 0..names.size {
     expect before.sum(group => (group >> person) & 1) == after.sum(group => (group >> person) & 1)
   }
+
+  expect before.size == 2 or not has_trade_between_two(approved)
+}
+
+// Two groups keep the members that they share, and deal out the rest in any way.
+fn has_trade_between_two(approved: [Bool]) -> Bool {
+  var passing = Set<(Int, Int)>(), failing = Set<(Int, Int)>()
+  for a in 0..approved.size {
+    for b in 0..a {
+      if approved[a] and approved[b] { passing.add((a & b, a | b)) }
+      if not approved[a] and not approved[b] { failing.add((a & b, a | b)) }
+    }
+  }
+
+  passing.has_any(failing)
 }
 
 fn score(column: [Int], group: Int) -> Int { samples.total(column[..column.size - 1], group) }

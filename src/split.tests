@@ -19,15 +19,34 @@ test "every policy for five people is split in two exactly when some two tests m
   for verdicts in samples.tables_of_five() {
     if weighted.has(verdicts) { continue }
 
-    stricter = weighted.filter(part => (part & verdicts) == part)
-    looser = weighted.filter(part => (part | verdicts) == part)
-    can_split = stricter.any(a => stricter.any(b => (a | b) == verdicts))
-      or looser.any(a => looser.any(b => (a & b) == verdicts))
-    match into_two(samples.policy_of_five(verdicts)) {
-      some(found) => expect can_split and found.tests.size == 2
-      none => expect not can_split
+    policy = samples.policy_of_five(verdicts)
+    parts = weighted.filter(part => (part & verdicts) == part or (part | verdicts) == part)
+    found = into_two(policy) else {
+      expect not has_two_that_make(verdicts, parts)
+      continue
     }
+
+    expect has_two_that_make(verdicts, parts) and found.tests.size == 2
+
+    // Interchangeable people get unequal points only if equal ones would take a third test.
+    expect found.tests.all(part => part.treats_alike(policy))
+      or not has_two_that_make(verdicts, parts.filter(part => keeps_classes(part, policy)))
   }
+}
+
+fn has_two_that_make(verdicts: Int, parts: [Int]) -> Bool {
+  stricter = parts.filter(part => (part & verdicts) == part)
+  looser = parts.filter(part => (part | verdicts) == part)
+  stricter.any(a => stricter.any(b => (a | b) == verdicts))
+    or looser.any(a => looser.any(b => (a & b) == verdicts))
+}
+
+fn keeps_classes(verdicts: Int, policy: Policy) -> Bool {
+  part = samples.policy_of_five(verdicts)
+  policy.classes().all(class => {
+    members = groups.members(class)
+    members.all(member => part.are_interchangeable(members[0], member))
+  })
 }
 
 test "a policy for ten people that's made of two tests is split in two" (seed: u32, either: Bool) {
