@@ -23,6 +23,15 @@ test "a rule counts people in roles, or names them" {
   expect approvers("{staff}approve: {amount} managers") == "CDE"
 }
 
+test "each number word asks for that many people" {
+  for index, word in "one two three four five six seven eight nine ten".words().list() {
+    policy = parse("staff = A, B, C, D, E, F, G, H, I, J\napprove: {word} staff").policy
+    for group in 0..1024 {
+      expect policy.approves(group) == (groups.size(group) > index)
+    }
+  }
+}
+
 test "any one rule is enough" {
   expect approvers("{staff}approve: A and B\napprove: E\napprove: E and C") == "AB E"
 }
@@ -45,6 +54,8 @@ test "comments, case and Windows files make no difference" {
 test "Japanese names and full-width characters are read" {
   expect approvers("部長＝佐藤　一郎、鈴木，髙橋\napprove：佐藤 一郎、１　部長")
     == "佐藤 一郎鈴木 佐藤 一郎髙橋"
+  expect approvers("課長＝ｻﾄｳ､Ito＃、Kato\napprove: サトウ\napprove: all 課長") == "ｻﾄｳ"
+  expect approvers("課長＝ｻﾄｳ､Ito＃、Kato\napprove: all 課長") == "ｻﾄｳIto"
 }
 
 test "a file needs a rule" { expect parse(each("", staff)) fails :no_rules }

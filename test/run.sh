@@ -22,12 +22,17 @@ printf 'staff = A, B, C, D\napprove: A and B\n' > rules
 expect_exit 0 "$PROGRAM" rules
 expect_text out 'Needed to pass       2'
 
+expect_exit 3 sh -c '"$0" rules > /dev/full' "$PROGRAM"
+expect_text err 'the output is incomplete'
+
 echo 'approve: C and D' >> rules
 expect_exit 1 "$PROGRAM" < rules
 expect_text out 'No points can match these rules.'
 
 expect_exit 2 "$PROGRAM" missing
 expect_text err 'no such file or folder'
+
+expect_exit 2 "$PROGRAM" --unknown
 
 expect_exit 0 "$PROGRAM" --help
 expect_text out usage
