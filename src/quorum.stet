@@ -49,7 +49,6 @@ pub fn Quorum.of(needs: [Need]) -> Quorum? {
   var combined_needs: List<Need> = [Need { count: 0, among: 0 }]
   for at, need in needs {
     invariant are_combinations(combined_needs, needs[..at])
-    invariant every combined in combined_needs { combined.count <= groups.size(combined.among) }
 
     with_need = combined_needs.map(other => {
       Need { count: other.count + need.count, among: other.among | need.among }
@@ -73,6 +72,5 @@ pub fn Quorum.is_met_by(self, group: Group) -> Bool {
   claim result == can_fill(@needs, group)
 
   proof halls_theorem(@needs, group)
-  prove meets_all(@combined_needs, group, 0, 0) == (surplus(@needs, group, 0) >= 0)
   @combined_needs.all(need => groups.size(group & need.among) >= need.count)
 }

@@ -154,8 +154,8 @@ fn Draft.policy(self) -> Policy {
     result.approves(group) == any rule in @quorums { can_fill(rule.needs, group) }
   }
 
+  // Everyone together meets the first rule, and a larger group meets any that a smaller one does.
   proof stays_filled(@quorums[0].needs, groups.everyone, (1 << @people.size) - 1)
-  prove every rule in @quorums { not can_fill(rule.needs, 0) }
   prove every rule in @quorums {
     every larger: Group {
       every group: Group {
@@ -163,7 +163,7 @@ fn Draft.policy(self) -> Policy {
       }
     }
   } by {
-    stays_filled(rule.needs, group, larger)
+    stays_filled(rule.needs, group, larger)  // This is the reason, though the prover can find it.
   }
 
   Policy(@people.size, group => @quorums.any(quorum => quorum.is_met_by(group)))

@@ -18,7 +18,6 @@ proof fn halls_theorem(needs: [Need], group: Group) {
     others = needs[..needs.size - 1]
     if surplus(needs, group, 0) >= 0 {
       halls_theorem(others, group & ~spare_people(others, group, need.among, need.count))
-      prove can_fill(needs, group)
     } else {
       prove every chosen: Group {
         if is_within(chosen, group & need.among) and groups.size(chosen) == need.count {
@@ -155,17 +154,9 @@ proof fn combining_one_more(combined: [Need], with_need: [Need], needs: [Need]) 
     }
   } by {
     larger = Margin { people: margin.people + need.count }
-    prove every i in 0..combined.size {
-      (extra | with_need[i].among) == (extra | need.among | combined[i].among)
-    }
 
     prove meets_all(with_need, group, extra, margin.people)
       == meets_all(combined, group, extra | need.among, larger.people)
-    prove meets_all(combined, group, extra | need.among, larger.people)
-      == (surplus(needs[..needs.size - 1], group, extra | need.among) >= larger.people)
-    prove meets_all(combined + with_need, group, extra, margin.people)
-      == (meets_all(combined, group, extra, margin.people)
-        and meets_all(with_need, group, extra, margin.people))
   }
 }
 

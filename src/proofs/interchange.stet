@@ -31,14 +31,12 @@ proof fn class_is_whole(policy: Policy, person: Person, class: Group) {
     }
   } by {
     swaps_chain(policy, person, a, b)
-    swaps_chain(policy, a, person, b)
   }
 
   prove every other: Person {
     if can_swap(policy, person, other) { has_a_say(policy, other) == has_a_say(policy, person) }
   } by {
     stand_in_has_a_say(policy, person, other)
-    stand_in_has_a_say(policy, other, person)
   }
 }
 
@@ -56,7 +54,6 @@ proof fn bystanders_are_closed(policy: Policy, bystanders: Group) {
   } by {
     swaps_either_way(policy, a, b)
     stand_in_has_a_say(policy, a, b)
-    stand_in_has_a_say(policy, b, a)
   }
 }
 
@@ -70,9 +67,7 @@ proof fn swaps_either_way(policy: Policy, a: Person, b: Person) {
 proof fn three_swaps(group: Group, a: Person, b: Person, c: Person) {
   require a != c and b != c
   claim groups.swapped(groups.swapped(groups.swapped(group, a, b), b, c), a, b)
-      == groups.swapped(group, a, c) by {
-    cases a
-  }
+    == groups.swapped(group, a, c)
 }
 
 proof fn swaps_chain(policy: Policy, a: Person, b: Person, c: Person) {
