@@ -48,6 +48,7 @@ pub fn Quorum.of(needs: [Need]) -> Quorum? {
   proof halls_theorem(needs, groups.everyone)
   var combined_needs: List<Need> = [Need { count: 0, among: 0 }]
   for at, need in needs {
+    // The list stands for every combination of the needs so far.
     invariant are_combinations(combined_needs, needs[..at])
 
     with_need = combined_needs.map(other => {
