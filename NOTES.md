@@ -12,12 +12,15 @@
 4. A suggested split approves exactly the groups that my rules approve.
 5. When one test is enough, interchangeable people get the same points, and no smaller such points would work.
 6. A line that can't be understood is refused, and never skipped or guessed at.
+7. The empty group is refused, everyone together is approved, and one more consent never undoes an approval.
 
 ## Other rules
 - Names are compared without regard to case, runs of spaces or character width. The same name in two roles is one person, and a name listed twice in one role is refused.
 - In an `approve:` line, a role's final "s" may be added or left off, and a role of one person needs no count. In a role's list, another role has to be named exactly.
 - A role is refused if an earlier line has someone from outside it whose name reads as that role, such as `director` or `2 directors` above `directors = …`. No name can hold a colon.
 - A line that no group could meet is refused, as is `all three managers` if there aren't exactly three.
+- Points are never negative.
+- People who never matter are listed as that alone, and not also as interchangeable.
 - People who appear in no rule still count toward the limit of ten.
 - Of the points with the lowest sum, those with the lower points for people listed earlier are chosen.
 - A split may need either test or both. It gives interchangeable people unequal points only where that saves a test. Its points are small, but not always the smallest.
