@@ -58,6 +58,19 @@ test "Japanese names and full-width characters are read" {
   expect approvers("課長＝ｻﾄｳ､Ito＃、Kato\napprove: all 課長") == "ｻﾄｳIto"
 }
 
+test "an invisible character doesn't make a second person" {
+  expect approvers("x = Sato, Ono\ny = Sato\u{200b}, Ito\napprove: 1 x and 1 y")
+    == "SatoOno SatoIto OnoIto"
+}
+
+test "a byte-order mark where two files were joined doesn't hide a role" {
+  expect approvers("x = A\n\u{feff}y = B, C\nboth = x, y\napprove: all both") == "ABC"
+}
+
+test "an invisible character isn't a name" {
+  expect complaint(each("x = A, \u{200b}", "\u{200b} = A")) == "line 3: a name is missing"
+}
+
 test "a file needs a rule" { expect parse(each("", staff)) fails :no_rules }
 
 test "each mistake is refused, with its line" {
