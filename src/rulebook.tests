@@ -1,3 +1,6 @@
+import random
+import ./offices
+
 const staff = "directors = A, B\nmanagers = C, D, E\n"
 
 // Lists the smallest approving groups, each as its members' names run together.
@@ -69,6 +72,35 @@ test "a byte-order mark where two files were joined doesn't hide a role" {
 
 test "an invisible character isn't a name" {
   expect complaint(each("x = A, \u{200b}", "\u{200b} = A")) == "line 3: a name is missing"
+}
+
+// Zero-width spaces and joiners, a byte-order mark, a soft hyphen, variation selectors and a
+// filler.
+const invisible = "\u{200b}\u{200c}\u{200d}\u{2060}\u{feff}\u{ad}\u{fe00}\u{e0100}\u{3164}"
+
+test "a drawn file means the same with invisible characters anywhere in it" (seed: u32) {
+  var rng = random.new(seed), pasted = ""
+  office = offices.draw(edit rng)
+  marks = invisible.char_list()
+  for c in office.text.chars {
+    // CR LF is a single line break, so it has no inside.
+    if not pasted.ends_with("\r") and rng.chance(0.1) {
+      pasted.push_char(marks[rng.below(marks.size)])
+    }
+
+    pasted.push_char(c)
+  }
+
+  if office.impossible_line is some(line) {
+    expect parse(pasted) fails :bad_line(line, :too_few_people)
+    return
+  }
+
+  book = parse(pasted)
+  expect book.names.map(name => unicode.split_where(name, c => marks.has(c)).join(""))
+    == office.names
+  expect List.filled_by(book.policy.group_count(), group => book.policy.approves(group))
+    == office.verdicts()
 }
 
 test "a file needs a rule" { expect parse(each("", staff)) fails :no_rules }
