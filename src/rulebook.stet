@@ -97,9 +97,7 @@ pub fn parse(input: [u8]) -> Rulebook {
   Rulebook { names: draft.people.map(person => person.text), policy, drafts: proof_only(drafts) }
 }
 
-fn lines_of(input: [u8]) -> List<[u8]> {
-  (input.strip_prefix("\u{feff}") else input).split('\n').list()
-}
+fn lines_of(input: [u8]) -> List<[u8]> { input.split('\n').list() }
 
 // A name or a part of a rule, as it's written, and by the `key_of` that it's compared by.
 data Item { text: Text, key: Text }
@@ -118,7 +116,7 @@ fn read_line(bytes: [u8]) -> Line {
   }
 
   line = unicode.trim(unicode.split_where(whole_line, c => c is '#' | '＃')[0])
-  if line.is_empty() { return :blank }
+  if looks_blank(line) { return :blank }
 
   clauses = unicode.split_where(line, c => c is ':' | '：')
   if clauses is [label, parts] and key_of(label) == "approve" { return :rule(items_of(parts)) }
@@ -309,7 +307,7 @@ fn parse_number(word: Str) -> Int? {
 fn items_of(list: Str) -> List<Item> {
   var items = List<Item>()
   for index, part in unicode.split_where(list, c => c is ',' | '，' | '、' | '､') {
-    var words = unicode.words(part)
+    var words = unicode.words(part).filter(word => not looks_blank(word))
     if words.any(word => key_of(word) == "or") { fail Problem.uses_or }
     if index > 0 and words is [first, ..] and key_of(first) == "and" { _ = words.remove(0) }
     for item in words.split_where(word => key_of(word) == "and") {
@@ -321,7 +319,11 @@ fn items_of(list: Str) -> List<Item> {
   items
 }
 
-// Names are compared without regard to case, spacing, or full-width and half-width forms.
+// Names are compared without regard to case, spacing, full-width and half-width forms, or the
+// invisible characters that come with pasted text.
 fn key_of(name: Str) -> Text {
-  unicode.words(unicode.name_key(unicode.nfkc(name))).join(" ")
+  visible = unicode.split_where(name, c => unicode.is_default_ignorable(c)).join("")
+  unicode.words(unicode.name_key(unicode.nfkc(visible))).join(" ")
 }
+
+fn looks_blank(text: Str) -> Bool { key_of(text).is_empty() }

@@ -79,28 +79,41 @@ test "an invisible character isn't a name" {
 const invisible = "\u{200b}\u{200c}\u{200d}\u{2060}\u{feff}\u{ad}\u{fe00}\u{e0100}\u{3164}"
 
 test "a drawn file means the same with invisible characters anywhere in it" (seed: u32) {
-  var rng = random.new(seed), pasted = ""
-  office = offices.draw(edit rng)
-  marks = invisible.char_list()
-  for c in office.text.chars {
-    // CR LF is a single line break, so it has no inside.
-    if not pasted.ends_with("\r") and rng.chance(0.1) {
-      pasted.push_char(marks[rng.below(marks.size)])
+  var rng = random.new(seed)
+  for _ in 0..5 {
+    office = offices.draw(edit rng)
+    pasted = with_invisible_marks(office.text, edit rng)
+    if office.impossible_line is some(line) {
+      expect parse(pasted) fails :bad_line(number, :too_few_people) and number == line
+      continue
     }
 
-    pasted.push_char(c)
+    book = parse(pasted)
+    expect book.names.map(name => without_invisible_marks(name)) == office.names
+    for group, is_approved in office.verdicts() {
+      expect book.policy.approves(group) == is_approved
+    }
+  }
+}
+
+fn with_invisible_marks(text: Str, edit rng: random.Rng) -> Text {
+  marks = invisible.char_list()
+  var marked = ""
+  for c in text.chars {
+    // CR LF is a single line break, so it has no inside.
+    if not marked.ends_with("\r") and rng.chance(0.1) {
+      marked.push_char(marks[rng.below(marks.size)])
+    }
+
+    marked.push_char(c)
   }
 
-  if office.impossible_line is some(line) {
-    expect parse(pasted) fails :bad_line(line, :too_few_people)
-    return
-  }
+  marked
+}
 
-  book = parse(pasted)
-  expect book.names.map(name => unicode.split_where(name, c => marks.has(c)).join(""))
-    == office.names
-  expect List.filled_by(book.policy.group_count(), group => book.policy.approves(group))
-    == office.verdicts()
+fn without_invisible_marks(text: Str) -> Text {
+  marks = invisible.char_list()
+  unicode.split_where(text, c => marks.has(c)).join("")
 }
 
 test "a file needs a rule" { expect parse(each("", staff)) fails :no_rules }
