@@ -156,6 +156,22 @@ test "a role that's used above its own line isn't taken for a person" {
     == "line 4: \"{early}\" was read as a person, so define this role above the lines that use it"
 }
 
+test "a part that could mean two things is refused" {
+  (text, part) = each(
+    ("director = A\ndirectors = B, C\napprove: one director", "one director"),
+    ("manager = A\n\napprove: all managers\nmanagers = B, C", "all managers"),
+    ("section heads = A, B\n1 section head = C\napprove: 1 section head", "1 section head"),
+    ("managers = one manager, A\n\napprove: one manager", "one manager"),
+  )
+  _ = parse(text) catch e {
+    expect e.message()
+      == "line 3: \"{part}\" could mean more than one role or person, so rename one of them"
+    return
+  }
+
+  panic("it was accepted")
+}
+
 test "a role's own member may go by its title" {
   expect approvers("directors = Director, Deputy\napprove: director") == "Director"
 }
