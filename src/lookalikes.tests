@@ -1,0 +1,80 @@
+// Tries roles and people whose names resemble each other. It writes out every way to spell every
+// part of a rule, so it knows all that a part could mean without having to read one.
+import ./groups { Group }
+import ./rulebook
+
+data Role { title: Text, members: List<Text>, group: Group }
+data Meaning { count: Int, among: Group }
+
+const titles: List<Text> = ["head", "heads", "1 head", "2 heads", "all heads", "of heads"]
+
+test "a part is accepted only if it has one meaning, wherever the roles are defined" {
+  set_time_limit(120s)
+  first_name = each("A", "head", "1 head")
+  first_members = [first_name, "B"].first_items(each(1, 2)).map(name => Text(name))
+  first = Role { title: each(titles), members: first_members, group: (1 << first_members.size) - 1 }
+  second_members = ["C", "D"].first_items(each(1, 2)).map(name => Text(name))
+  second = Role {
+    title: each(titles),
+    members: second_members,
+    group: ((1 << second_members.size) - 1) << first_members.size,
+  }
+
+  // Some of these names clash whatever the rule is.
+  _ = rulebook.parse("{first.line()}{second.line()}approve: C") catch _ { return }
+
+  var meanings = Map<Text, Set<Meaning>>()
+  meanings[first_name] = Set.of([Meaning { count: 1, among: 1 }])
+  for role in [first, second] {
+    for (part, meaning) in role.spellings() { meanings.get_or_insert(part, Set()).add(meaning) }
+  }
+
+  for part, possible in meanings {
+    rule = "approve: {part}\n"
+    check(
+      first.line() + second.line() + rule,
+      possible,
+      first.is_plain(part) or second.is_plain(part),
+    )
+    check(first.line() + rule + second.line(), possible, first.is_plain(part))
+  }
+}
+
+fn check(text: Str, possible: Set<Meaning>, is_plain: Bool) {
+  book = rulebook.parse(text) catch _ {
+    expect possible.size > 1 or not is_plain
+    return
+  }
+
+  [meaning] = possible.keys() else panic("this was guessed at: {text}")
+  for group in 0..book.policy.group_count() {
+    expect book.policy.approves(group) == (groups.size(group & meaning.among) >= meaning.count)
+  }
+}
+
+fn Role.line(self) -> Text { "{@title} = {@members.join(", ")}\n" }
+
+// A part that gives a number, "of" and the exact title may be refused only for a second meaning.
+fn Role.is_plain(self, part: Str) -> Bool {
+  @members.size.any_below(index => part == "{index + 1} of {@title}")
+}
+
+fn Role.spellings(self) -> List<(Text, Meaning)> {
+  var found = List<(Text, Meaning)>()
+  singular = @title.trim_suffix("s")
+  for count in 1..=@members.size {
+    var amounts: List<Text> = ["{count} ", "{count} of "]
+    if count == @members.size {
+      amounts += ["all ", "all of ", "all {count} ", "all {count} of "]
+    }
+
+    if @members.size == 1 { amounts.push("") }
+    for amount in amounts {
+      for ending in ["", "s"] {
+        found.push(("{amount}{singular}{ending}", Meaning { count, among: @group }))
+      }
+    }
+  }
+
+  found
+}
