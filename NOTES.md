@@ -17,6 +17,7 @@
 ## Other rules
 - Names are compared without regard to case, runs of spaces, character width or invisible characters. Those include the selectors that pick a kanji's variant form, and a name is printed as it was first written. The same name in two roles is one person, and a name listed twice in one role is refused.
 - In an `approve:` line, a role's final "s" may be added or left off, and a role of one person needs no count. In a role's list, another role has to be named exactly.
+- A part of an `approve:` line is refused if it could ask for two different things, by any of the file's roles or people, even those below it. `one director` is refused if there are roles called both `director` and `directors`.
 - A role is refused if an earlier line has someone from outside it whose name reads as that role, such as `director` or `2 directors` above `directors = …`. No name can hold a colon.
 - A line that no group could meet is refused, as is `all three managers` if there aren't exactly three.
 - Points are never negative.

@@ -31,18 +31,14 @@ test "a part is accepted only if it has one meaning, wherever the roles are defi
 
   for part, possible in meanings {
     rule = "approve: {part}\n"
-    check(
-      first.line() + second.line() + rule,
-      possible,
-      first.is_plain(part) or second.is_plain(part),
-    )
-    check(first.line() + rule + second.line(), possible, first.is_plain(part))
+    check(first.line() + second.line() + rule, possible, is_plain(part, [first, second]))
+    check(first.line() + rule + second.line(), possible, is_plain(part, [first]))
   }
 }
 
-fn check(text: Str, possible: Set<Meaning>, is_plain: Bool) {
+fn check(text: Str, possible: Set<Meaning>, is_plain_part: Bool) {
   book = rulebook.parse(text) catch _ {
-    expect possible.size > 1 or not is_plain
+    expect possible.size > 1 or not is_plain_part
     return
   }
 
@@ -54,9 +50,15 @@ fn check(text: Str, possible: Set<Meaning>, is_plain: Bool) {
 
 fn Role.line(self) -> Text { "{@title} = {@members.join(", ")}\n" }
 
-// A part that gives a number, "of" and the exact title may be refused only for a second meaning.
-fn Role.is_plain(self, part: Str) -> Bool {
-  @members.size.any_below(index => part == "{index + 1} of {@title}")
+// A part that gives a number, "of" and an exact title may be refused only for a second meaning,
+// unless it also reads as too many of a role such as "of heads".
+fn is_plain(part: Str, above: [Role]) -> Bool {
+  (number, rest) = part.cut(' ')
+  count = number.to_int() else return false
+  above.any(role => rest == "of {role.title}" and count <= role.members.size)
+    and not above.any(
+      role => rest?.trim_suffix("s") == role.title.trim_suffix("s") and count > role.members.size
+    )
 }
 
 fn Role.spellings(self) -> List<(Text, Meaning)> {

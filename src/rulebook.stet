@@ -32,6 +32,7 @@ pub type Problem =
   | used_too_early(Text)
   | too_many_people(Text)
   | unknown_name(Text)
+  | ambiguous(Text)
   | missing_count(Text)
   | wrong_count(phrase: Text, role_size: Int)
   | too_few_people
@@ -58,6 +59,8 @@ fn Problem.message(self) -> Text {
       "\"{name}\" was read as a person, so define this role above the lines that use it"
     :too_many_people(name) => "\"{name}\" is past the limit of {groups.max_people} approvers"
     :unknown_name(phrase) => "\"{phrase}\" names no person or role from the lines above"
+    :ambiguous(phrase) =>
+      "\"{phrase}\" could mean more than one role or person, so rename one of them"
     :missing_count(role) => "say how many, as in \"one of {role}\" or \"all of {role}\""
     :wrong_count(phrase, role_size) =>
       "\"{phrase}\" doesn't fit a role of {role_size.with_noun("person", "people")}"
@@ -92,6 +95,13 @@ pub fn parse(input: [u8]) -> Rulebook {
   }
 
   if draft.quorums.is_empty() { fail RulesError.no_rules }
+
+  // This waits until the end, since a rule's second meaning may come from a line below it.
+  for index, bytes in lines {
+    draft.check_for_ambiguity(read_line(bytes)) catch problem {
+      fail RulesError.bad_line(index + 1, problem)
+    }
+  }
 
   policy = draft.policy()
   Rulebook { names: draft.people.map(person => person.text), policy, drafts: proof_only(drafts) }
@@ -202,9 +212,8 @@ fn Draft.add_role(edit self, title: Item, members: Items) {
 // Finds someone from outside a role whose name, such as "2 managers", reads as a use of that role.
 fn Draft.person_mistaken_for(self, role: Group) -> Text? {
   for person, name in @people {
-    if not groups.has(role, person) and @find_counted_role(name.key) is some((_, found)) {
-      if found == role { return name.text }
-    }
+    if groups.has(role, person) { continue }
+    if @counted_roles(name.key).any(((_, found)) => found == role) { return name.text }
   }
 
   none
@@ -248,40 +257,78 @@ fn Draft.parse_need(self, phrase: Item) -> Need {
 
   (amount, role) = @find_counted_role(phrase.key) else fail Problem.unknown_name(phrase.text)
   role_size = groups.size(role)
-  count = match amount {
-    :unstated if role_size == 1 => 1
-    :unstated => fail Problem.missing_count(phrase.text)
-    :all => role_size
-    :all_of(stated) if stated == role_size => stated
-    :at_least(stated) if 1 <= stated <= role_size => stated
-    :all_of(_) | :at_least(_) => fail Problem.wrong_count(phrase.text, role_size)
+  count = amount.count_in(role_size) else {
+    if amount is :unstated { fail Problem.missing_count(phrase.text) }
+    fail Problem.wrong_count(phrase.text, role_size)
   }
 
   Need { count, among: role }
 }
 
-// A role's name may itself begin with a number, so the longest name is tried first.
+fn Draft.check_for_ambiguity(self, line: Line) {
+  :rule(parts) = line else return
+  for part in parts {
+    if @possible_needs(part.key).size > 1 { fail Problem.ambiguous(part.text) }
+  }
+}
+
+// All that a phrase could ask for. With both a "director" and "directors", that can be two things.
+fn Draft.possible_needs(self, key: Str) -> Set<Need> {
+  var needs = Set<Need>()
+  if @find_person(key) is some(person) { needs.add(Need { count: 1, among: groups.only(person) }) }
+  for (amount, role) in @counted_roles(key) {
+    if amount.count_in(groups.size(role)) is some(count) { needs.add(Need { count, among: role }) }
+  }
+
+  needs
+}
+
 fn Draft.find_counted_role(self, key: Str) -> (Amount, Group)? {
   claim if result is some((_, found)) {
     any _, role in @roles { role == found }
   }
 
-  words = unicode.words(key)
-  for start in 0..min(words.size, max_amount_words + 1) {
-    role = @find_role(words[start..].join(" ")) else continue
-    amount = parse_amount(words[..start]) else continue
-    return (amount, role)
+  @counted_roles(key).first()
+}
+
+// Lists the ways to read a phrase as an amount and a role. A role's name may itself begin with a
+// number, so the longest name comes first.
+fn Draft.counted_roles(self, key: Str) -> List<(Amount, Group)> {
+  claim every (_, found) in result {
+    any _, role in @roles { role == found }
   }
 
-  none
+  var readings = List<(Amount, Group)>()
+  words = unicode.words(key)
+  for start in 0..min(words.size, max_amount_words + 1) {
+    amount = parse_amount(words[..start]) else continue
+    for title in spellings_of(words[start..].join(" ")) {
+      if @roles.get(title) is some(role) { readings.push((amount, role)) }
+    }
+  }
+
+  readings
 }
 
 // A final "s" may be added or left off, so that "one director" finds the role "directors".
-fn Draft.find_role(self, key: Str) -> Group? {
-  @roles.get(key) else @roles.get("{key}s") else @roles.get(key.trim_suffix("s"))
+fn spellings_of(title: Str) -> List<Text> {
+  var spellings: List<Text> = [title, "{title}s"]
+  spellings.push_unique(title.trim_suffix("s"))
+  spellings
 }
 
 type Amount = unstated | all | all_of(Int) | at_least(Int)
+
+// Returns none if the amount doesn't fit a role of this size.
+fn Amount.count_in(self, role_size: Int) -> Int? {
+  match self {
+    :unstated if role_size == 1 => 1
+    :all => role_size
+    :all_of(stated) if stated == role_size => stated
+    :at_least(stated) if 1 <= stated <= role_size => stated
+    :unstated | :all_of(_) | :at_least(_) => none
+  }
+}
 
 const max_amount_words = 3  // As in "all three of".
 

@@ -156,6 +156,11 @@ test "a role that's used above its own line isn't taken for a person" {
     == "line 4: \"{early}\" was read as a person, so define this role above the lines that use it"
 }
 
+test "a name that reads as two roles is refused at the one that it's not in" {
+  expect complaint("head = 1 head, A\nheads = F, G")
+    == "line 4: \"1 head\" was read as a person, so define this role above the lines that use it"
+}
+
 test "a part that could mean two things is refused" {
   (text, part) = each(
     ("director = A\ndirectors = B, C\napprove: one director", "one director"),
