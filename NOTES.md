@@ -1,8 +1,10 @@
 # Notes
 
 ## Open questions
+- **Should approvers be declared before they're put in roles?** Here any new name in a role's list is a new person, so a slip there gives points for the wrong people, and shows only as an odd row in the table. That goes for a role that's never defined or is reworded (`the director`, or `deputy` for `deputies`), one person spelled two ways (`佐藤 一郎` and `佐藤一郎`), and a list with other separators (`Tanaka・Ito`, `Tanaka; Ito`). A required line that lists everyone would catch nearly all of these, but every existing file would need one.
+- **May a name hold `#`?** Here it always begins a comment, so `clerks = Clerk #1, Clerk #2` is one person called Clerk. The alternative is to allow comments only on lines of their own.
 - **Does someone who holds two roles count twice?** SPEC.md doesn't say. Here they don't: "one director and two managers" always takes three people. That's the reading that approves less.
-- **What if two tests aren't enough?** That happens to SPEC.md's own example, once it has two directors and three managers. The command then says so, and suggests a split into more tests.
+- **What if two tests aren't enough?** That happens to SPEC.md's own example, once it has two directors and three managers. The command then says so, and suggests a split into more tests. It shows no groups to prove that two can't work, and it may suggest four or five tests where three would do. Finding the fewest would take a longer search.
 - **What is "small"?** Here it's the lowest sum of everyone's points, given that interchangeable people get the same points. Unequal points could now and then be a little smaller.
 
 ## Rules that must always hold
