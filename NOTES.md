@@ -3,9 +3,6 @@
 ## Open questions
 - **Should approvers be declared before they're put in roles?** Here any new name in a role's list is a new person, so a slip there gives points for the wrong people, and shows only as an odd row in the table. That goes for a role that's never defined or is reworded (`the director`, or `deputy` for `deputies`), one person spelled two ways (`佐藤 一郎` and `佐藤一郎`), and a list with other separators (`Tanaka・Ito`, `Tanaka; Ito`). A required line that lists everyone would catch nearly all of these, but every existing file would need one.
 - **May a name hold `#`?** Here it always begins a comment, so `clerks = Clerk #1, Clerk #2` is one person called Clerk. The alternative is to allow comments only on lines of their own.
-- **Does someone who holds two roles count twice?** SPEC.md doesn't say. Here they don't: "one director and two managers" always takes three people. That's the reading that approves less.
-- **What if two tests aren't enough?** That happens to SPEC.md's own example, once it has two directors and three managers. The command then says so, and suggests a split into more tests. It shows no groups to prove that two can't work, and it may suggest four or five tests where three would do. Finding the fewest would take a longer search.
-- **What is "small"?** Here it's the lowest sum of everyone's points, given that interchangeable people get the same points. Unequal points could now and then be a little smaller.
 
 ## Rules that must always hold
 1. The points approve exactly the groups that my rules approve.
@@ -18,6 +15,7 @@
 
 ## Other rules
 - Names are compared without regard to case, runs of spaces, character width or invisible characters. Those include the selectors that pick a kanji's variant form, and a name is printed as it was first written. The same name in two roles is one person, and a name listed twice in one role is refused.
+- A person with two roles fills one place, so "one director and two managers" always takes three people.
 - In an `approve:` line, a role's final "s" may be added or left off, and a role of one person needs no count. In a role's list, another role has to be named exactly.
 - A part of an `approve:` line is refused if it could ask for two different things, by any of the file's roles or people, even those below it. `one director` is refused if there are roles called both `director` and `directors`.
 - A role is refused if an earlier line has someone from outside it whose name reads as that role, such as `director` or `2 directors` above `directors = …`. No name can hold a colon.
@@ -25,7 +23,7 @@
 - Points are never negative.
 - People who never matter are listed as that alone, and not also as interchangeable.
 - People who appear in no rule still count toward the limit of ten.
-- Of the points with the lowest sum, those with the lower points for people listed earlier are chosen.
+- "Small" points have the lowest sum, given that interchangeable people get equal points. Of those, the ones with the lower points for people listed earlier are chosen.
 - A split may need either test or both. It gives interchangeable people unequal points only where that saves a test. Its points are small, but not always the smallest.
-- A split into four or more tests may not have the fewest possible.
+- More than two tests are suggested when two can't work. That comes with no evidence. The split has the fewest tests that any of its searches found, which needn't be the fewest possible.
 - The evidence has just two groups whenever two are enough. Longer evidence may take a group several times.
