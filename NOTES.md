@@ -12,16 +12,18 @@
 5. When one test is enough, interchangeable people get the same points, and no smaller such points would work.
 6. A line that can't be understood is refused, and never skipped or guessed at.
 7. The empty group is refused, everyone together is approved, and one more consent never undoes an approval.
+8. If I declare my approvers, the table lists exactly those people, in my order.
 
 ## Other rules
 - Names are compared without regard to case, runs of spaces, character width or invisible characters. Those include the selectors that pick a kanji's variant form, and a name is printed as it was first written. The same name in two roles is one person, and a name listed twice in one role is refused.
 - A person with two roles fills one place, so "one director and two managers" always takes three people.
 - In an `approve:` line, a role's final "s" may be added or left off, and a role of one person needs no count. In a role's list, another role has to be named exactly.
 - A part of an `approve:` line is refused if it could ask for two different things, by any of the file's roles or people, even those below it. `one director` is refused if there are roles called both `director` and `directors`.
-- A role is refused if an earlier line has someone from outside it whose name reads as that role, such as `director` or `2 directors` above `directors = …`. No name can hold a colon.
+- A role is refused if an earlier line has someone from outside it whose name reads as that role, such as `director` or `2 directors` above `directors = …`. That goes for declared approvers too. No name can hold a colon or `=`.
 - A line that no group could meet is refused, as is `all three managers` if there aren't exactly three.
 - Points are never negative.
 - People who never matter are listed as that alone, and not also as interchangeable.
+- `approvers = …` defines a role like any other.
 - People who appear in no rule still count toward the limit of ten.
 - "Small" points have the lowest sum, given that interchangeable people get equal points. Of those, the ones with the lower points for people listed earlier are chosen.
 - A split may need either test or both. It gives interchangeable people unequal points only where that saves a test. Its points are small, but not always the smallest.

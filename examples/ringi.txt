@@ -1,3 +1,5 @@
+approvers: Sato, Tanaka, Ito, Kato, Abe, Ono, Ueda, Mori
+
 director = Sato
 managers = Tanaka, Ito, Kato
 section heads = Abe, Ono, Ueda

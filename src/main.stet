@@ -8,9 +8,10 @@ import ./solver
 import ./split
 
 // Converts approval rules into points for each approver and a passing total, or
-// shows that no such points exist. A rules file lists the roles, and then each
-// way to get approval:
+// shows that no such points exist. A rules file lists the approvers (optional,
+// but it catches slips), the roles, and then each way to get approval:
 //
+//   approvers: Sato, Suzuki, Tanaka, Ito, Kato
 //   directors = Sato, Suzuki
 //   managers = Tanaka, Ito, Kato
 //   approve: one director and two managers

@@ -45,6 +45,36 @@ test "prints points, and points out who is interchangeable and who never matters
   })
 }
 
+test "the table lists the declared approvers, in their order" with scenarios {
+  rules = """
+    #purchases
+    approvers: Mori, Tanaka, ジョン・スミス, Ito, Sato
+    managers = Ito, Tanaka, ジョン・スミス  # as of April
+    approve: Sato and two managers
+    """
+  expected = """
+    Interchangeable approvers:
+      Tanaka, ジョン・スミス, Ito
+
+    Consent never matters, so zero points:
+      Mori
+
+    These points approve exactly the same groups as the rules.
+
+      Approver        Points
+      Mori                 0
+      Tanaka               1
+      ジョン・スミス       1
+      Ito                  1
+      Sato                 2
+      Needed to pass       4
+
+    """
+  with_tool(() => {
+    expect run_command("", input: rules) == CommandResult { stdout: expected }
+  })
+}
+
 test "the example in SPEC.md has no points, and splits into two tests" with scenarios {
   rules = """
     director = Sato
@@ -140,7 +170,9 @@ test "drawn files reach each kind of answer, and the limit of ten people" with s
   drawn = List.filled_by(500, _ => offices.draw(edit rng))
   with_tool(() => for office in drawn { kinds.add(check_answer(office)) })
   expect kinds == Set.of(["refused", "points", "EITHER", "BOTH", "ANY ONE of them", "ALL of them"])
-  expect drawn.any(office => office.names.size == 10)
+  for is_declared in [false, true] {
+    expect drawn.any(office => office.names.size == 10 and office.is_declared == is_declared)
+  }
 }
 
 test "longer evidence is printed when no two groups are enough" with scenarios {

@@ -4,13 +4,21 @@ part of rulebook
 spec fn takes_in(before: Draft, line: Line, after: Draft) -> Bool {
   match line {
     :blank => identical(after, before)
+    :approvers(names) => declares(before, names, after)
     :role(title, members) => defines_role(before, title, members, after)
     :rule(parts) => adds_rule(before, parts, after)
   }
 }
 
+// A declaration comes before all else, and its names become the approvers.
+spec fn declares(before: Draft, names: [Item], after: Draft) -> Bool {
+  before.people.is_empty()
+    and after.people == names
+    and identical(after, Draft { ..before, people: after.people, is_declared: true })
+}
+
 // A new role holds the people in its list, and those of the roles in its list. Nothing else
-// changes, except that people who are listed for the first time become approvers.
+// changes, except that without a declaration, people who are new in its list become approvers.
 spec fn defines_role(before: Draft, title: Item, members: [Item], after: Draft) -> Bool {
   not before.roles.has(title.key)
     and after.roles.get(title.key) is some(role)
@@ -20,6 +28,7 @@ spec fn defines_role(before: Draft, title: Item, members: [Item], after: Draft) 
       key == title.key or after.roles.get(key) == before.roles.get(key)
     })
     and after.quorums == before.quorums
+    and after.is_declared == before.is_declared
 }
 
 spec fn holds_just(role: Group, members: [Item], roles: Map<Text, Group>, people: [Item]) -> Bool {
@@ -37,6 +46,7 @@ spec fn stands_for(member: Item, person: Person, roles: Map<Text, Group>, people
 
 spec fn introduces(before: Draft, members: [Item], people: [Item]) -> Bool {
   before.people.is_prefix_of(people)
+    and (not before.is_declared or people == before.people)
     and (every member in members { before.roles.has(member.key) or is_among(member, people) })
     and every person in before.people.size..people.size {
       members.has(people[person]) and not before.roles.has(people[person].key)
@@ -54,6 +64,7 @@ spec fn adds_rule(before: Draft, parts: [Item], after: Draft) -> Bool {
     and added.needs.size == parts.size
     and (every i, part in parts { asks_for(before, part, added.needs[i]) })
     and after.people == before.people
+    and after.is_declared == before.is_declared
     and identical(after.roles, before.roles)
 }
 

@@ -6,6 +6,7 @@ import random
 pub data Office {
   text: Text = "",
   names: List<Text> = [],
+  is_declared: Bool = false,
   roles: List<Role> = [],
   teams: Set<Int> = Set(),  // These groups fill all the places of some rule, with nobody to spare.
   impossible_line: Int? = none,
@@ -17,6 +18,9 @@ const surnames: List<Text> = [
   "Sato", "Suzuki", "髙橋", "Tanaka", "Ito", "渡辺 一郎", "Kato", "Abe", "Ono", "Van Dyke",
 ]
 
+// Only an "approvers:" line can introduce all of these.
+const unusual_names: List<Text> = ["ジョン・スミス", "A/R clerk", "The Anh", "Ten Hag", "渡辺一郎"]
+
 const titles: List<Text> = ["director", "manager", "section head", "auditor", "senior", "部長"]
 
 const numbers: List<Text> = [
@@ -27,10 +31,11 @@ pub fn Office.verdicts(self) -> List<Bool> {
   List.filled_by(1 << @names.size, group => @teams.any(team => (team & group) == team))
 }
 
-// Roles may overlap, include each other, or come after a rule. Now and then the file ends with a
-// rule that no group could meet.
+// Some files declare their approvers. Roles may overlap, include each other, or come after a rule.
+// Now and then the file ends with a rule that no group could meet.
 pub fn draw(edit rng: random.Rng) -> Office {
   var office = Office {}
+  if rng.chance(0.3) { office.declare(edit rng) }
   for index, title in rng.sample(titles, rng.between(1, titles.size)) {
     if index > 0 and rng.chance(0.15) { office.add_rule(edit rng, may_be_impossible: false) }
     office.add_role(edit rng, title)
@@ -39,6 +44,16 @@ pub fn draw(edit rng: random.Rng) -> Office {
   for _ in 0..rng.below(3) { office.add_rule(edit rng, may_be_impossible: false) }
   office.add_rule(edit rng, may_be_impossible: rng.chance(0.1))
   office
+}
+
+fn Office.declare(edit self, edit rng: random.Rng) {
+  @names = rng.sample(surnames + unusual_names, rng.between(4, 10))
+  @is_declared = true
+  @add_line(
+    edit rng,
+    pick(edit rng, ["approvers: ", "Approvers :", "ａｐｐｒｏｖｅｒｓ："]),
+    @names,
+  )
 }
 
 fn Office.add_role(edit self, edit rng: random.Rng, title: Str) {
@@ -50,7 +65,8 @@ fn Office.add_role(edit self, edit rng: random.Rng, title: Str) {
     }
   }
 
-  for name in rng.sample(surnames, rng.between(if items.is_empty() { 1 } else { 0 }, 4)) {
+  candidates = if @is_declared { copy @names } else { surnames }
+  for name in rng.sample(candidates, rng.between(if items.is_empty() { 1 } else { 0 }, 4)) {
     @names.push_unique(name)
     items.push(name)
     members.add(@names.find(name) else panic("it was just added"))

@@ -25,11 +25,14 @@ pub type Problem =
   | unknown_form
   | empty_item
   | uses_or
+  | misplaced_approvers
+  | undeclared(Text)
   | bad_role_name(Text)
   | name_taken(Text)
   | listed_twice(Text)
   | resembles_role(Text)
   | used_too_early(Text)
+  | declared_like_role(Text)
   | too_many_people(Text)
   | unknown_name(Text)
   | ambiguous(Text)
@@ -51,12 +54,17 @@ fn Problem.message(self) -> Text {
     :unknown_form => "expected \"ROLE = NAME, NAME\" or \"approve: WHO and WHO\""
     :empty_item => "a name is missing"
     :uses_or => "instead of \"or\", give each alternative its own \"approve:\" line"
+    :misplaced_approvers => "there can be only one \"approvers:\" line, above every role and rule"
+    :undeclared(name) =>
+      "\"{name}\" isn't in the \"approvers:\" line, or a role from the lines above"
     :bad_role_name(name) => "\"{name}\" can't be the name of a role"
     :name_taken(name) => "\"{name}\" is already a person or a role"
     :listed_twice(name) => "\"{name}\" is listed twice, and two people can't share a name"
     :resembles_role(name) => "instead of \"{name}\", write just the role's exact name"
     :used_too_early(name) =>
       "\"{name}\" was read as a person, so define this role above the lines that use it"
+    :declared_like_role(name) =>
+      "the approver \"{name}\" could be mistaken for this role, so rename one of them"
     :too_many_people(name) => "\"{name}\" is past the limit of {groups.max_people} approvers"
     :unknown_name(phrase) => "\"{phrase}\" names no person or role from the lines above"
     :ambiguous(phrase) =>
@@ -80,6 +88,13 @@ pub fn parse(input: [u8]) -> Rulebook {
     }
   }
 
+  // If the approvers are declared, they're exactly those people, in that order.
+  claim if succeeds {
+    every bytes in lines_of(input) {
+      if read_line(bytes) returns :approvers(names) { result.names == names.map(name => name.text) }
+    }
+  }
+
   var draft = Draft {}
   spec var drafts: List<Draft> = [draft]
   lines = lines_of(input)
@@ -88,6 +103,12 @@ pub fn parse(input: [u8]) -> Rulebook {
     invariant identical(drafts[index], draft)
     invariant every at in 0..index {
       read_line(lines[at]) returns line and takes_in(drafts[at], line, drafts[at + 1])
+    }
+
+    invariant every at in 0..index {
+      if read_line(lines[at]) returns :approvers(names) {
+        draft.is_declared and draft.people == names
+      }
     }
 
     draft.add_line(read_line(bytes)) catch problem { fail RulesError.bad_line(index + 1, problem) }
@@ -115,7 +136,7 @@ data Item { text: Text, key: Text }
 fn Item.new(text: Str) -> Item { Item { text, key: key_of(text) } }
 
 type Items = List<Item> where it.size > 0
-type Line = blank | role(title: Item, members: Items) | rule(parts: Items)
+type Line = blank | approvers(names: Items) | role(title: Item, members: Items) | rule(parts: Items)
 
 fn read_line(bytes: [u8]) -> Line {
   whole_line = bytes.trim().utf8() else fail Problem.not_utf8
@@ -130,9 +151,15 @@ fn read_line(bytes: [u8]) -> Line {
 
   clauses = unicode.split_where(line, c => c is ':' | '：')
   if clauses is [label, parts] and key_of(label) == "approve" { return :rule(items_of(parts)) }
+
+  sides = unicode.split_where(line, c => c is '=' | '＝')
+  if clauses is [label, names] and key_of(label) == "approvers" and sides.size == 1 {
+    return :approvers(items_of(names))
+  }
+
   if clauses.size > 1 { fail Problem.unknown_form }
 
-  [name, members] = unicode.split_where(line, c => c is '=' | '＝') else fail Problem.unknown_form
+  [name, members] = sides else fail Problem.unknown_form
   title = Item(unicode.trim(name))
   if title.key == "approve" or title.key.contains(":") or items_of(name).size != 1 {
     fail Problem.bad_role_name(title.text)
@@ -142,7 +169,12 @@ fn read_line(bytes: [u8]) -> Line {
 }
 
 // What the lines so far have said. Each role is under its title's key.
-type Draft { people: List<Item> = [], roles: Map<Text, Group> = Map(), quorums: List<Quorum> = [] }
+type Draft {
+  people: List<Item> = [],
+  is_declared: Bool = false,  // Whether an "approvers:" line has listed all the people.
+  roles: Map<Text, Group> = Map(),
+  quorums: List<Quorum> = [],
+}
   // The same name is never two people.
   claim @people.all_distinct(person => person.key)
   claim @people.size <= groups.max_people
@@ -182,8 +214,26 @@ fn Draft.add_line(edit self, line: Line) {
 
   match line {
     :blank => {}
+    :approvers(names) => @declare(names)
     :role(title, members) => @add_role(title, members)
     :rule(parts) => @add_rule(parts)
+  }
+}
+
+fn Draft.declare(edit self, names: Items) {
+  claim if succeeds { declares(old self, names, self) }
+
+  // Any earlier line that isn't blank has named someone.
+  if not @people.is_empty() { fail Problem.misplaced_approvers }
+
+  @is_declared = true
+  for at, name in names {
+    invariant identical(self, Draft { ..old self, people: @people, is_declared: true })
+    invariant @people == names[..at]
+
+    if @find_person(name.key) is not none { fail Problem.listed_twice(name.text) }
+    if @people.size == groups.max_people { fail Problem.too_many_people(name.text) }
+    @people.push(name)
   }
 }
 
@@ -193,6 +243,7 @@ fn Draft.add_role(edit self, title: Item, members: Items) {
   var role: Group = 0, listed = Set<Text>()
   for at, member in members {
     invariant identical(@roles, old @roles) and @quorums == old @quorums
+    invariant @is_declared == old @is_declared
     invariant role < 1 << @people.size and (at == 0 or role > 0)
     invariant introduces(old self, members[..at], @people)
     invariant holds_just(role, members[..at], @roles, @people)
@@ -206,7 +257,10 @@ fn Draft.add_role(edit self, title: Item, members: Items) {
   }
 
   @roles[title.key] = role
-  if @person_mistaken_for(role) is some(name) { fail Problem.used_too_early(name) }
+  if @person_mistaken_for(role) is some(name) {
+    if @is_declared { fail Problem.declared_like_role(name) }
+    fail Problem.used_too_early(name)
+  }
 }
 
 // Finds someone from outside a role whose name, such as "2 managers", reads as a use of that role.
@@ -228,8 +282,11 @@ fn Draft.find_or_add_person(edit self, name: Item) -> Person {
     @people == if is_among(name, old @people) { old @people } else { old @people + [name] }
   }
 
+  claim if @is_declared { succeeds == is_among(name, old @people) }
+
   if @find_person(name.key) is some(known) { return known }
   if @find_counted_role(name.key) is not none { fail Problem.resembles_role(name.text) }
+  if @is_declared { fail Problem.undeclared(name.text) }
   if @people.size == groups.max_people { fail Problem.too_many_people(name.text) }
 
   @people.push(name)

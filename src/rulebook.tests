@@ -14,8 +14,10 @@ fn approvers(text: Str) -> Text {
 }
 
 // Returns the message for a line that follows the two lines of staff.
-fn complaint(line: [u8]) -> Text {
-  _ = parse(concat([staff, line])) catch e { return e.message() }
+fn complaint(line: [u8]) -> Text { complaint_about(concat([staff, line])) }
+
+fn complaint_about(file: [u8]) -> Text {
+  _ = parse(file) catch e { return e.message() }
   "accepted"
 }
 
@@ -116,7 +118,56 @@ fn without_invisible_marks(text: Str) -> Text {
   unicode.split_where(text, c => marks.has(c)).join("")
 }
 
-test "a file needs a rule" { expect parse(each("", staff)) fails :no_rules }
+test "declared approvers keep their order and spelling, and need no role" {
+  text = "# staff\n\napprovers: C, b and Ａ, D\nx = A, B\napprove: 1 x and c"
+  expect parse(text).names == ["C", "b", "Ａ", "D"]
+  expect approvers(text) == "Cb CＡ"
+  expect approvers("approvers: A, B\napprove: B") == "B"
+}
+
+test "a role can be called approvers" {
+  expect approvers(each("", "approvers: A, B\n") + "approvers = A, B\napprove: 2 approvers") == "AB"
+}
+
+test "approvers are declared once, above every role and rule" {
+  above = each("approvers: A\n", "\nx = A", "x = A\napprove: A", "approvers: A\napprove: A")
+  expect complaint_about("{above}\napprovers: {each("A", "B")}\napprove: A")
+    == `line 3: there can be only one "approvers:" line, above every role and rule`
+}
+
+test "a declaration is refused for the same mistakes as a role's list" {
+  list = each(
+    "",
+    "A,, B",
+    "A or B",
+    "Sato, ＳＡＴＯ",
+    "A, B, C, D, E, F, G, H, I, J, K",
+    "x = A",
+    "x: A",
+  )
+  expect complaint_about("approvers: {list}").starts_with("line 1: ")
+  expect complaint_about("approvers: {list}") == complaint_about("staff = {list}")
+}
+
+test "once approvers are declared, a role lists only them and earlier roles" {
+  (line, message) = each(
+    (
+      "seniors = Sato, deputy",
+      `"deputy" isn't in the "approvers:" line, or a role from the lines above`,
+    ),
+    ("x = y\ny = Abe", `"y" isn't in the "approvers:" line, or a role from the lines above`),
+    ("x = all deputies", `instead of "all deputies", write just the role's exact name`),
+    ("Sato = Abe", `"Sato" is already a person or a role`),
+    ("heads = Abe", `the approver "Head" could be mistaken for this role, so rename one of them`),
+    ("approve: Ito", `"Ito" names no person or role from the lines above`),
+  )
+  expect complaint_about("approvers: Sato, Abe, Ono, Head\ndeputies = Abe, Ono\n{line}")
+    == "line 3: {message}"
+}
+
+test "a file needs a rule" {
+  expect parse(each("", staff, "approvers: A")) fails :no_rules
+}
 
 test "each mistake is refused, with its line" {
   (line, message) = each(
