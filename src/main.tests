@@ -149,6 +149,30 @@ test "bad input exits with 2, and gives no answer" with scenarios {
   })
 }
 
+test "a slip in a role's list gets no points" with scenarios {
+  (rules, line, name) = each(
+    ("部長 = 佐藤 一郎\n課長 = 佐藤一郎, 田中\napprove: 部長 and one 課長\n", 2, "佐藤一郎"),
+    (
+      "director = Sato\nmanagers = Tanaka, Ito\nseniors = the director, managers\napprove: two seniors\n",
+      3,
+      "the director",
+    ),
+    ("seniors = Sato, two managers\napprove: all seniors\n", 1, "two managers"),
+    ("部長 = 佐藤\n課長 = 田中・伊藤・加藤\napprove: 部長 and all 課長\n", 2, "田中・伊藤・加藤"),
+    (
+      "approvers: Sato, Abe, Ono\ndeputies = Abe, Ono\nseniors = Sato, deputy\napprove: two seniors\n",
+      3,
+      "deputy",
+    ),
+  )
+  with_tool(() => {
+    run = run_command("", input: rules)
+    expect run.exit_code == 2 and run.stdout == ""
+    expect run.stderr.starts_with("approval-points: line {line}: \"{name}\" ")
+    expect run.stderr.contains(`"approvers:" line`)
+  })
+}
+
 test "a reader that goes away ends the tool with 141" with scenarios {
   with_tool(() => {
     process = start_command("purchases")
