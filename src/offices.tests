@@ -133,4 +133,4 @@ fn Office.add_line(edit self, edit rng: random.Rng, start: Str, items: [Text]) {
   @text.add(pick(edit rng, ["\n", "\r\n", "\n\n", " # approve: Sato\n"]))
 }
 
-fn pick(edit rng: random.Rng, choices: [Text]) -> Text { choices[rng.below(choices.size)] }
+pub fn pick(edit rng: random.Rng, choices: [Text]) -> Text { choices[rng.below(choices.size)] }

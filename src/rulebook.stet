@@ -177,6 +177,8 @@ type Draft {
 }
   // The same name is never two people.
   claim @people.all_distinct(person => person.key)
+  // Nor is a name with and without its spaces, unless both were declared.
+  claim @is_declared or @people.all_distinct(person => person.key.replace(" ", ""))
   claim @people.size <= groups.max_people
   // Roles hold only these people. Each rule asks for someone, and they could meet it together.
   claim every _, role in @roles { 0 < role < 1 << @people.size }
