@@ -1,7 +1,7 @@
 # Notes
 
 ## Open questions
-- **Should approvers be declared before they're put in roles?** Here any new name in a role's list is a new person, so a slip there gives points for the wrong people, and shows only as an odd row in the table. That goes for a role that's never defined or is reworded (`the director`, or `deputy` for `deputies`), one person spelled two ways (`佐藤 一郎` and `佐藤一郎`), and a list with other separators (`Tanaka・Ito`, `Tanaka; Ito`). A required line that lists everyone would catch nearly all of these, but every existing file would need one.
+- **Which numbers could "a rule use as a count"?** Here it's one to ten, in words or digits, since no rule can ask for any other. So `1001 Sato` and `Zero Mostel` are still people without an `approvers:` line, but so are `0 managers` and `12 managers` if there's no such role.
 - **May a name hold `#`?** Here it always begins a comment, so `clerks = Clerk #1, Clerk #2` is one person called Clerk. The alternative is to allow comments only on lines of their own.
 
 ## Rules that must always hold
@@ -19,7 +19,7 @@
 - A person with two roles fills one place, so "one director and two managers" always takes three people.
 - In an `approve:` line, a role's final "s" may be added or left off, and a role of one person needs no count. In a role's list, another role has to be named exactly.
 - A part of an `approve:` line is refused if it could ask for two different things, by any of the file's roles or people, even those below it. `one director` is refused if there are roles called both `director` and `directors`.
-- A role is refused if an earlier line has someone from outside it whose name reads as that role, such as `director` or `2 directors` above `directors = …`. That goes for declared approvers too. No name can hold a colon or `=`.
+- A role is refused if an earlier line has someone from outside it whose name reads as that role, such as `director` above `directors = …`. That goes for declared approvers too. No name can hold a colon or `=`.
 - A line that no group could meet is refused, as is `all three managers` if there aren't exactly three.
 - Points are never negative.
 - People who never matter are listed as that alone, and not also as interchangeable.

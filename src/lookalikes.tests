@@ -20,8 +20,12 @@ test "a part is accepted only if it has one meaning, wherever the roles are defi
     group: ((1 << second_members.size) - 1) << first_members.size,
   }
 
+  // A name that begins with a count has to be declared.
+  everyone = (first.members + second.members).join(", ")
+  top = if first_name == "1 head" { "approvers: {everyone}\n{first.line()}" } else { first.line() }
+
   // Some of these names clash whatever the rule is.
-  _ = rulebook.parse("{first.line()}{second.line()}approve: C") catch _ { return }
+  _ = rulebook.parse("{top}{second.line()}approve: C") catch _ { return }
 
   var meanings = Map<Text, Set<Meaning>>()
   meanings[first_name] = Set.of([Meaning { count: 1, among: 1 }])
@@ -31,8 +35,8 @@ test "a part is accepted only if it has one meaning, wherever the roles are defi
 
   for part, possible in meanings {
     rule = "approve: {part}\n"
-    check(first.line() + second.line() + rule, possible, is_plain(part, [first, second]))
-    check(first.line() + rule + second.line(), possible, is_plain(part, [first]))
+    check(top + second.line() + rule, possible, is_plain(part, [first, second]))
+    check(top + rule + second.line(), possible, is_plain(part, [first]))
   }
 }
 

@@ -27,6 +27,7 @@ pub type Problem =
   | uses_or
   | misplaced_approvers
   | undeclared(Text)
+  | slip(name: Text, kind: Slip)
   | bad_role_name(Text)
   | name_taken(Text)
   | listed_twice(Text)
@@ -39,6 +40,9 @@ pub type Problem =
   | missing_count(Text)
   | wrong_count(phrase: Text, role_size: Int)
   | too_few_people
+
+// Why a name that wasn't declared is unlikely to be a new person's.
+pub type Slip = has_separator | has_amount | respaces(earlier: Text)
 
 pub fn RulesError.message(self) -> Text {
   match self {
@@ -57,6 +61,7 @@ fn Problem.message(self) -> Text {
     :misplaced_approvers => "there can be only one \"approvers:\" line, above every role and rule"
     :undeclared(name) =>
       "\"{name}\" isn't in the \"approvers:\" line, or a role from the lines above"
+    :slip(name, kind) => "\"{name}\" {kind.message()}, or declare everyone in an \"approvers:\" line if the name is right"
     :bad_role_name(name) => "\"{name}\" can't be the name of a role"
     :name_taken(name) => "\"{name}\" is already a person or a role"
     :listed_twice(name) => "\"{name}\" is listed twice, and two people can't share a name"
@@ -73,6 +78,14 @@ fn Problem.message(self) -> Text {
     :wrong_count(phrase, role_size) =>
       "\"{phrase}\" doesn't fit a role of {role_size.with_noun("person", "people")}"
     :too_few_people => "no group can meet this rule, since each person fills only one place in it"
+  }
+}
+
+fn Slip.message(self) -> Text {
+  match self {
+    :has_separator => "looks like several people, so put commas between them"
+    :has_amount => "looks like a role, so write just an earlier role's exact name"
+    :respaces(earlier) => "differs from \"{earlier}\" only by spaces, so write them the same way"
   }
 }
 
@@ -289,10 +302,26 @@ fn Draft.find_or_add_person(edit self, name: Item) -> Person {
   if @find_person(name.key) is some(known) { return known }
   if @find_counted_role(name.key) is not none { fail Problem.resembles_role(name.text) }
   if @is_declared { fail Problem.undeclared(name.text) }
+  if @find_slip(name.key) is some(kind) { fail Problem.slip(name.text, kind) }
   if @people.size == groups.max_people { fail Problem.too_many_people(name.text) }
 
   @people.push(name)
   @people.size - 1
+}
+
+fn Draft.find_slip(self, key: Str) -> Slip? {
+  if key.chars.any(c => c is '・' | ';' | '/') { return :has_separator }
+  if unicode.words(key) is [first, _, ..] and begins_amount(first) { return :has_amount }
+
+  unspaced = key.replace(" ", "")
+  earlier = try @people.first_where(person => person.key.replace(" ", "") == unspaced)
+  :respaces(earlier.text)
+}
+
+// No rule could count to 0 or 1001, so a name may begin with one of those.
+fn begins_amount(word: Str) -> Bool {
+  word is "the" | "all" | "any"
+    or (parse_number(word) is some(count) and 1 <= count <= groups.max_people)
 }
 
 fn Draft.add_rule(edit self, parts: Items) {

@@ -202,14 +202,31 @@ test "each mistake is refused, with its line" {
 }
 
 test "a role that's used above its own line isn't taken for a person" {
-  early = each("auditor", "2 auditors", "all auditors")
+  early = each("auditor", "0 auditors", "12 auditors")
   expect complaint("x = {early}, A\nauditors = F, G\napprove: {early}")
     == "line 4: \"{early}\" was read as a person, so define this role above the lines that use it"
 }
 
+test "a count of a role further down isn't taken for a person, even if it's declared" {
+  early = each("2 auditors", "all auditors")
+  rules = "x = {early}, A\nauditors = F, G\napprove: {early}"
+  expect parse(rules) fails :bad_line(1, :slip(name, :has_amount)) and name == early
+  expect parse("approvers: {early}, A, F, G\n{rules}") fails :bad_line(3, :declared_like_role(_))
+}
+
 test "a name that reads as two roles is refused at the one that it's not in" {
-  expect complaint("head = 1 head, A\nheads = F, G")
-    == "line 4: \"1 head\" was read as a person, so define this role above the lines that use it"
+  expect complaint_about("approvers: 1 head, A, F, G\nhead = 1 head, A\nheads = F, G")
+    == `line 3: the approver "1 head" could be mistaken for this role, so rename one of them`
+}
+
+test "each kind of slip says how to mend it" {
+  (slip, advice) = each(
+    ("F; G", "looks like several people, so put commas between them"),
+    ("the managers", "looks like a role, so write just an earlier role's exact name"),
+    ("vandyke", `differs from "Van Dyke" only by spaces, so write them the same way`),
+  )
+  expect complaint("x = Van Dyke, {slip}")
+    == "line 3: \"{slip}\" {advice}, or declare everyone in an \"approvers:\" line if the name is right"
 }
 
 test "a part that could mean two things is refused" {
@@ -217,7 +234,7 @@ test "a part that could mean two things is refused" {
     ("director = A\ndirectors = B, C\napprove: one director", "one director"),
     ("manager = A\n\napprove: all managers\nmanagers = B, C", "all managers"),
     ("section heads = A, B\n1 section head = C\napprove: 1 section head", "1 section head"),
-    ("managers = one manager, A\n\napprove: one manager", "one manager"),
+    ("approvers: one manager, A\nmanagers = one manager, A\napprove: one manager", "one manager"),
   )
   _ = parse(text) catch e {
     expect e.message()
