@@ -173,6 +173,14 @@ test "a slip in a role's list gets no points" with scenarios {
   })
 }
 
+test "a # in a name doesn't cut the line short" with scenarios {
+  message = `line 1: to begin a comment, put a space on each side of "#", which no name can hold`
+  with_tool(() => {
+    expect run_command("", input: "clerks = Clerk #1, Clerk #2\napprove: all clerks\n")
+      == CommandResult { exit_code: 2, stderr: "approval-points: {message}\n" }
+  })
+}
+
 test "a reader that goes away ends the tool with 141" with scenarios {
   with_tool(() => {
     process = start_command("purchases")
