@@ -2,7 +2,6 @@
 
 ## Open questions
 - **Which numbers could "a rule use as a count"?** Here it's one to ten, in words or digits, since no rule can ask for any other. So `1001 Sato` and `Zero Mostel` are still people without an `approvers:` line, but so are `0 managers` and `12 managers` if there's no such role.
-- **May a name hold `#`?** Here it always begins a comment, so `clerks = Clerk #1, Clerk #2` is one person called Clerk. The alternative is to allow comments only on lines of their own.
 
 ## Rules that must always hold
 1. The points approve exactly the groups that my rules approve.
@@ -13,9 +12,11 @@
 6. A line that can't be understood is refused, and never skipped or guessed at.
 7. The empty group is refused, everyone together is approved, and one more consent never undoes an approval.
 8. If I declare my approvers, the table lists exactly those people, in my order.
+9. A file that was accepted before approvers could be declared gets the same answer, or is refused for one of the three slips or the `#` that README.md describes.
 
 ## Other rules
 - Names are compared without regard to case, runs of spaces, character width or invisible characters. Those include the selectors that pick a kanji's variant form, and a name is printed as it was first written. The same name in two roles is one person, and a name listed twice in one role is refused.
+- A `#` line may be indented. Invisible characters beside a `#` are ignored, and don't count as spaces. Only a line's first `#` is looked at, so `Clerk # 1, Clerk # 2` is one person and a comment.
 - A person with two roles fills one place, so "one director and two managers" always takes three people.
 - In an `approve:` line, a role's final "s" may be added or left off, and a role of one person needs no count. In a role's list, another role has to be named exactly.
 - A part of an `approve:` line is refused if it could ask for two different things, by any of the file's roles or people, even those below it. `one director` is refused if there are roles called both `director` and `directors`.

@@ -22,6 +22,7 @@ pub type RulesError = bad_line(number: Int, problem: Problem) | no_rules
 pub type Problem =
   | not_utf8
   | control_character
+  | unclear_comment
   | unknown_form
   | empty_item
   | uses_or
@@ -55,6 +56,8 @@ fn Problem.message(self) -> Text {
   match self {
     :not_utf8 => "this isn't UTF-8 text"
     :control_character => "this has a control character in it"
+    :unclear_comment =>
+      "to begin a comment, put a space on each side of \"#\", which no name can hold"
     :unknown_form => "expected \"ROLE = NAME, NAME\" or \"approve: WHO and WHO\""
     :empty_item => "a name is missing"
     :uses_or => "instead of \"or\", give each alternative its own \"approve:\" line"
@@ -159,7 +162,7 @@ fn read_line(bytes: [u8]) -> Line {
     fail Problem.control_character
   }
 
-  line = unicode.trim(unicode.split_where(whole_line, c => c is '#' | '＃')[0])
+  line = unicode.trim(without_comment(whole_line))
   if looks_blank(line) { return :blank }
 
   clauses = unicode.split_where(line, c => c is ':' | '：')
@@ -179,6 +182,22 @@ fn read_line(bytes: [u8]) -> Line {
   }
 
   :role(title, items_of(members))
+}
+
+// After other text, a "#" has to stand apart, or it may be meant as part of a name like "Clerk #1".
+fn without_comment(line: Str) -> Str {
+  [text, _, ..] = unicode.split_where(line, c => c is '#' | '＃') else return line
+  if looks_blank(text) { return text }
+
+  has_space_before = without_invisible(text).chars.last() is some(c) and c.is_space()
+  has_space_after = match without_invisible(line[text.size..]).chars.get(1) {
+    some(next) => next.is_space()
+    none => true
+  }
+
+  if not (has_space_before and has_space_after) { fail Problem.unclear_comment }
+
+  text
 }
 
 // What the lines so far have said. Each role is under its title's key.
@@ -457,8 +476,11 @@ fn items_of(list: Str) -> List<Item> {
 // Names are compared without regard to case, spacing, full-width and half-width forms, or the
 // invisible characters that come with pasted text.
 fn key_of(name: Str) -> Text {
-  visible = unicode.split_where(name, c => unicode.is_default_ignorable(c)).join("")
-  unicode.words(unicode.name_key(unicode.nfkc(visible))).join(" ")
+  unicode.words(unicode.name_key(unicode.nfkc(without_invisible(name)))).join(" ")
+}
+
+fn without_invisible(text: Str) -> Text {
+  unicode.split_where(text, c => unicode.is_default_ignorable(c)).join("")
 }
 
 fn looks_blank(text: Str) -> Bool { key_of(text).is_empty() }

@@ -59,8 +59,8 @@ test "comments, case and Windows files make no difference" {
 test "Japanese names and full-width characters are read" {
   expect approvers("部長＝佐藤　一郎、鈴木，髙橋\napprove：佐藤 一郎、１　部長")
     == "佐藤 一郎鈴木 佐藤 一郎髙橋"
-  expect approvers("課長＝ｻﾄｳ､Ito＃、Kato\napprove: サトウ\napprove: all 課長") == "ｻﾄｳ"
-  expect approvers("課長＝ｻﾄｳ､Ito＃、Kato\napprove: all 課長") == "ｻﾄｳIto"
+  expect approvers("課長＝ｻﾄｳ､Ito　＃　、Kato\napprove: サトウ\napprove: all 課長") == "ｻﾄｳ"
+  expect approvers("課長＝ｻﾄｳ､Ito　＃　、Kato\napprove: all 課長") == "ｻﾄｳIto"
 }
 
 test "an invisible character doesn't make a second person" {
