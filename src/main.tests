@@ -119,6 +119,53 @@ test "the example in SPEC.md has no points, and splits into two tests" with scen
   })
 }
 
+test "a split takes three tests where the first search finds four" with scenarios {
+  rules = """
+    directors = Sato, Suzuki, Tanaka
+    managers = Ito, Kato, Abe
+    section heads = Ono, Ueda
+    approve: two section heads
+    approve: one manager and two directors
+    """
+  expected = """
+    Interchangeable approvers:
+      Sato, Suzuki, Tanaka
+      Ito, Kato, Abe
+      Ono, Ueda
+
+    No points can match these rules.
+
+    Each of these groups is approved:
+      Sato, Tanaka, Ito
+      Sato, Suzuki, Kato
+
+    They can trade members to form these groups, which all fail:
+      Sato, Suzuki, Tanaka
+      Sato, Ito, Kato
+
+    Trading doesn't change their combined points, so with any points, at least one
+    of the new groups would pass.
+
+    Two tests aren't enough either. Split the rules into 3 tests,
+    and approve a proposal that passes ALL of them.
+
+      Approver        Test 1  Test 2  Test 3
+      Sato                 0       1       1
+      Suzuki               0       1       1
+      Tanaka               0       1       1
+      Ito                  2       0       0
+      Kato                 2       0       0
+      Abe                  2       0       0
+      Ono                  1       0       2
+      Ueda                 1       2       0
+      Needed to pass       2       2       2
+
+    """
+  with_tool(() => {
+    expect run_command("", input: rules) == CommandResult { exit_code: 1, stdout: expected }
+  })
+}
+
 test "the advice says how the tests are joined" with scenarios {
   (rules, advice) = each(
     ("approve: 1 x and 1 y", "into two tests, and approve a proposal that passes BOTH."),

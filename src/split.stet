@@ -65,6 +65,15 @@ fn into_two(policy: Policy) -> Split? {
 
 // Finds few tests, though not always the fewest.
 fn into_several(policy: Policy) -> Split {
+  // No search found fewer.
+  claim every scale in scales_to_try(policy) {
+    every joining: Joining {
+      if Search(policy, scale, joining).several_tests() returns some(found) {
+        result.tests.size <= found.tests.size
+      }
+    }
+  }
+
   splits = scales_to_try(policy).flat_map(scale => {
     Joining.all.filter_map(joining => Search(policy, copy scale, joining).several_tests())
   })
