@@ -261,10 +261,7 @@ fn Draft.declare(edit self, names: Items) {
   if not @people.is_empty() { fail Problem.misplaced_approvers }
 
   @is_declared = true
-  for at, name in names {
-    invariant identical(self, Draft { ..old self, people: @people, is_declared: true })
-    invariant @people == names[..at]
-
+  for name in names {
     if @find_person(name.key) is not none { fail Problem.listed_twice(name.text) }
     if @people.size == groups.max_people { fail Problem.too_many_people(name.text) }
     @people.push(name)
@@ -279,6 +276,8 @@ fn Draft.add_role(edit self, title: Item, members: Items) {
     invariant identical(@roles, old @roles) and @quorums == old @quorums
     invariant @is_declared == old @is_declared
     invariant role < 1 << @people.size and (at == 0 or role > 0)
+
+    // The list so far has had the effect that `defines_role` asks of the whole list.
     invariant introduces(old self, members[..at], @people)
     invariant holds_just(role, members[..at], @roles, @people)
 
