@@ -187,9 +187,10 @@ fn read_line(bytes: [u8]) -> Line {
 // After other text, a "#" has to stand apart, or it may be meant as part of a name like "Clerk #1".
 fn without_comment(line: Str) -> Str {
   [text, _, ..] = unicode.split_where(line, c => c is '#' | '＃') else return line
-  if looks_blank(text) { return text }
+  visible = without_invisible(text)
+  if unicode.trim(visible).is_empty() { return text }
 
-  has_space_before = without_invisible(text).chars.last() is some(c) and c.is_space()
+  has_space_before = visible.chars.last() is some(c) and c.is_space()
   has_space_after = match without_invisible(line[text.size..]).chars.get(1) {
     some(next) => next.is_space()
     none => true
