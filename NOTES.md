@@ -16,7 +16,7 @@
 
 ## Other rules
 - Names are compared without regard to case, runs of spaces, character width or invisible characters. Those include the selectors that pick a kanji's variant form, and a name is printed as it was first written. The same name in two roles is one person, and a name listed twice in one role is refused.
-- A `#` line may be indented. Invisible characters beside a `#` are ignored, and don't count as spaces. Only a line's first `#` is looked at, so `Clerk # 1, Clerk # 2` is one person and a comment.
+- A `#` line may be indented. Invisible characters beside a `#` are ignored, and don't count as spaces. Only a line's first `#` is looked at.
 - A person with two roles fills one place, so "one director and two managers" always takes three people.
 - In an `approve:` line, a role's final "s" may be added or left off, and a role of one person needs no count. In a role's list, another role has to be named exactly.
 - A part of an `approve:` line is refused if it could ask for two different things, by any of the file's roles or people, even those below it. `one director` is refused if there are roles called both `director` and `directors`.

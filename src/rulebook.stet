@@ -64,7 +64,8 @@ fn Problem.message(self) -> Text {
     :misplaced_approvers => "there can be only one \"approvers:\" line, above every role and rule"
     :undeclared(name) =>
       "\"{name}\" isn't in the \"approvers:\" line, or a role from the lines above"
-    :slip(name, kind) => "\"{name}\" {kind.message()}, or declare everyone in an \"approvers:\" line if the name is right"
+    :slip(name, kind) => "\"{name}\" {kind.message()}, "
+      + "or declare everyone in an \"approvers:\" line if the name is right"
     :bad_role_name(name) => "\"{name}\" can't be the name of a role"
     :name_taken(name) => "\"{name}\" is already a person or a role"
     :listed_twice(name) => "\"{name}\" is listed twice, and two people can't share a name"
