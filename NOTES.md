@@ -1,11 +1,8 @@
 # Notes
 
-## Open questions
-- **Which numbers could "a rule use as a count"?** Here it's one to ten, in words or digits, since no rule can ask for any other. So `1001 Sato` and `Zero Mostel` are still people without an `approvers:` line, but so are `0 managers` and `12 managers` if there's no such role.
-
 ## Rules that must always hold
-1. The points approve exactly the groups that my rules approve.
-2. Someone whose consent never matters is pointed out and gets zero points, and nobody else is.
+1. The points approve exactly the groups that my rules approve, unless they're printed as safe points.
+2. Someone whose consent never matters is pointed out and gets zero points, and nobody else is said never to matter. Only safe points can give anyone else zero.
 3. I'm never told that no points exist without being shown groups that prove it.
 4. A suggested split approves exactly the groups that my rules approve.
 5. When one test is enough, interchangeable people get the same points, and no smaller such points would work.
@@ -13,9 +10,13 @@
 7. The empty group is refused, everyone together is approved, and one more consent never undoes an approval.
 8. If I declare my approvers, the table lists exactly those people, in my order.
 9. A file that was accepted before approvers could be declared gets the same answer, or is refused for one of the three slips or the `#` that README.md describes.
+10. Safe points never pass a group that my rules refuse.
+11. With safe points, nothing is lost silently. Every approved group that doesn't pass contains a listed group or one like it, and everyone with zero points is pointed out.
+12. Without `--safe`, every answer is as it was before there was such an option.
 
 ## Other rules
 - Names are compared without regard to case, runs of spaces, character width or invisible characters. Those include the selectors that pick a kanji's variant form, and a name is printed as it was first written. The same name in two roles is one person, and a name listed twice in one role is refused.
+- A count is a number from one to ten, in words or digits. So `1001 Sato` and `Zero Mostel` are people even without an `approvers:` line, and so are `0 managers` and `12 managers` if there's no such role.
 - A `#` line may be indented. Invisible characters beside a `#` are ignored, and don't count as spaces. Only a line's first `#` is looked at.
 - A person with two roles fills one place, so "one director and two managers" always takes three people.
 - In an `approve:` line, a role's final "s" may be added or left off, and a role of one person needs no count. In a role's list, another role has to be named exactly.
@@ -30,3 +31,10 @@
 - A split may need either test or both. It gives interchangeable people unequal points only where that saves a test. Its points are small, but not always the smallest.
 - More than two tests are suggested when two can't work. That comes with no evidence. The split has the fewest tests that any of its searches found, which needn't be the fewest possible.
 - The evidence has just two groups whenever two are enough. Longer evidence may take a group several times.
+- `--safe` prints safe points in place of the split, and still exits with 1. For bad input, or where exact points exist, it changes nothing.
+- Safe points are equal for people who are interchangeable under the rules, and the opening paragraphs still describe the rules.
+- Groups are in this order: fewer members first, and then the one that has the earliest person in the table who isn't in both.
+- Of two sets of safe points, the better is the one under which a line works as written, at the first `approve:` line where they differ in that, or else the one that passes the first group on which they differ. The best settles which groups pass. The points and total are those that the command gives for rules that approve just those groups.
+- The count of groups that safe points pass covers everyone in the table, whether they matter or not.
+- The groups that are short of points are listed in that order, each with the first line that it meets. Those that differ only by swapping interchangeable people share the first one's row, even if they meet other lines.
+- The people to add to such a group are the fewest that make it pass, choosing those with the most points, and then those listed earlier.
