@@ -1,12 +1,12 @@
 // What each line of a rules file means, once it's been read into items. Only claims use these.
 part of rulebook
 
-spec fn takes_in(before: Draft, line: Line, after: Draft) -> Bool {
+spec fn takes_in(before: Draft, line_number: Int, line: Line, after: Draft) -> Bool {
   match line {
     :blank => identical(after, before)
     :approvers(names) => declares(before, names, after)
     :role(title, members) => defines_role(before, title, members, after)
-    :rule(parts) => adds_rule(before, parts, after)
+    :rule(parts) => adds_rule(before, line_number, parts, after)
   }
 }
 
@@ -27,7 +27,7 @@ spec fn defines_role(before: Draft, title: Item, members: [Item], after: Draft) 
     and (every key: Text {
       key == title.key or after.roles.get(key) == before.roles.get(key)
     })
-    and after.quorums == before.quorums
+    and after.rules == before.rules
     and after.is_declared == before.is_declared
 }
 
@@ -57,12 +57,13 @@ spec fn is_among(name: Item, people: [Item]) -> Bool {
   any person in people { person.key == name.key }
 }
 
-// A rule is added to the earlier ones, with a need for each of its parts.
-spec fn adds_rule(before: Draft, parts: [Item], after: Draft) -> Bool {
-  after.quorums.last() is some(added)
-    and after.quorums == before.quorums + [added]
-    and added.needs.size == parts.size
-    and (every i, part in parts { asks_for(before, part, added.needs[i]) })
+// A rule is added to the earlier ones, with its line's number and a need for each of its parts.
+spec fn adds_rule(before: Draft, line_number: Int, parts: [Item], after: Draft) -> Bool {
+  after.rules.last() is some(added)
+    and after.rules == before.rules + [added]
+    and added.line_number == line_number
+    and added.quorum.needs.size == parts.size
+    and (every i, part in parts { asks_for(before, part, added.quorum.needs[i]) })
     and after.people == before.people
     and after.is_declared == before.is_declared
     and identical(after.roles, before.roles)

@@ -6,15 +6,20 @@ import ./groups { Group, Person, is_within }
 import ./policy { Policy }
 import ./quorum { Need, Quorum, can_fill, stays_filled }
 
+// An "approve:" line. Lines are numbered from 1, as in error messages.
+pub data Rule { line_number: Int, quorum: Quorum }
+
 pub type Rulebook {
   pub readonly names: List<Text>,
+  pub readonly rules: List<Rule>,
   pub readonly policy: Policy,
   drafts: ProofOnly<List<Draft>>,  // What had been said before each line, and then at the end.
 } where names.size == policy.headcount
   claim @drafts.last() is some(draft) and @names == draft.people.map(person => person.text)
+  claim @drafts.last() is some(draft) and @rules == draft.rules
   // A group is approved exactly when it can fill the places of some rule.
-  claim @drafts.last() is some(draft) and every group in 0..@policy.group_count() {
-    @policy.approves(group) == any rule in draft.quorums { can_fill(rule.needs, group) }
+  claim every group in 0..@policy.group_count() {
+    @policy.approves(group) == any rule in @rules { can_fill(rule.quorum.needs, group) }
   }
 
 pub type RulesError = bad_line(number: Int, problem: Problem) | no_rules
@@ -101,7 +106,8 @@ pub fn parse(input: [u8]) -> Rulebook {
 
   claim if succeeds {
     every at, bytes in lines_of(input) {
-      read_line(bytes) returns line and takes_in(result.drafts[at], line, result.drafts[at + 1])
+      read_line(bytes) returns line
+        and takes_in(result.drafts[at], at + 1, line, result.drafts[at + 1])
     }
   }
 
@@ -119,7 +125,7 @@ pub fn parse(input: [u8]) -> Rulebook {
     invariant drafts.size == index + 1 and identical(drafts[0], Draft {})
     invariant identical(drafts[index], draft)
     invariant every at in 0..index {
-      read_line(lines[at]) returns line and takes_in(drafts[at], line, drafts[at + 1])
+      read_line(lines[at]) returns line and takes_in(drafts[at], at + 1, line, drafts[at + 1])
     }
 
     invariant every at in 0..index {
@@ -128,11 +134,14 @@ pub fn parse(input: [u8]) -> Rulebook {
       }
     }
 
-    draft.add_line(read_line(bytes)) catch problem { fail RulesError.bad_line(index + 1, problem) }
+    draft.add_line(index + 1, read_line(bytes)) catch problem {
+      fail RulesError.bad_line(index + 1, problem)
+    }
+
     spec drafts = drafts + [draft]
   }
 
-  if draft.quorums.is_empty() { fail RulesError.no_rules }
+  if draft.rules.is_empty() { fail RulesError.no_rules }
 
   // This waits until the end, since a rule's second meaning may come from a line below it.
   for index, bytes in lines {
@@ -142,7 +151,8 @@ pub fn parse(input: [u8]) -> Rulebook {
   }
 
   policy = draft.policy()
-  Rulebook { names: draft.people.map(person => person.text), policy, drafts: proof_only(drafts) }
+  names = draft.people.map(person => person.text)
+  Rulebook { names, rules: draft.rules, policy, drafts: proof_only(drafts) }
 }
 
 fn lines_of(input: [u8]) -> List<[u8]> { input.split('\n').list() }
@@ -207,7 +217,7 @@ type Draft {
   people: List<Item> = [],
   is_declared: Bool = false,  // Whether an "approvers:" line has listed all the people.
   roles: Map<Text, Group> = Map(),
-  quorums: List<Quorum> = [],
+  rules: List<Rule> = [],
 }
   // The same name is never two people.
   claim @people.all_distinct(person => person.key)
@@ -216,43 +226,46 @@ type Draft {
   claim @people.size <= groups.max_people
   // Roles hold only these people. Each rule asks for someone, and they could meet it together.
   claim every _, role in @roles { 0 < role < 1 << @people.size }
-  claim every rule in @quorums {
-    rule.needs.size > 0 and can_fill(rule.needs, groups.everyone)
+  claim every rule in @rules {
+    rule.quorum.needs.size > 0 and can_fill(rule.quorum.needs, groups.everyone)
   }
-  claim every rule in @quorums {
-    every need in rule.needs { need.count > 0 and need.among < 1 << @people.size }
+  claim every rule in @rules {
+    every need in rule.quorum.needs { need.count > 0 and need.among < 1 << @people.size }
   }
 
 fn Draft.policy(self) -> Policy {
-  require not @quorums.is_empty()
+  require not @rules.is_empty()
   claim result.headcount == @people.size
   claim every group in 0..result.group_count() {
-    result.approves(group) == any rule in @quorums { can_fill(rule.needs, group) }
+    result.approves(group) == any rule in @rules { can_fill(rule.quorum.needs, group) }
   }
 
   // Everyone together meets the first rule, and a larger group meets any that a smaller one does.
-  proof stays_filled(@quorums[0].needs, groups.everyone, (1 << @people.size) - 1)
-  prove every rule in @quorums {
+  proof stays_filled(@rules[0].quorum.needs, groups.everyone, (1 << @people.size) - 1)
+  prove every rule in @rules {
     every larger: Group {
       every group: Group {
-        if can_fill(rule.needs, group) and is_within(group, larger) { can_fill(rule.needs, larger) }
+        if can_fill(rule.quorum.needs, group) and is_within(group, larger) {
+          can_fill(rule.quorum.needs, larger)
+        }
       }
     }
   } by {
-    stays_filled(rule.needs, group, larger)  // This is the reason, though the prover can find it.
+    // This is the reason, though the prover can find it.
+    stays_filled(rule.quorum.needs, group, larger)
   }
 
-  Policy(@people.size, group => @quorums.any(quorum => quorum.is_met_by(group)))
+  Policy(@people.size, group => @rules.any(rule => rule.quorum.is_met_by(group)))
 }
 
-fn Draft.add_line(edit self, line: Line) {
-  claim if succeeds { takes_in(old self, line, self) }
+fn Draft.add_line(edit self, line_number: Int, line: Line) {
+  claim if succeeds { takes_in(old self, line_number, line, self) }
 
   match line {
     :blank => {}
     :approvers(names) => @declare(names)
     :role(title, members) => @add_role(title, members)
-    :rule(parts) => @add_rule(parts)
+    :rule(parts) => @add_rule(line_number, parts)
   }
 }
 
@@ -275,7 +288,7 @@ fn Draft.add_role(edit self, title: Item, members: Items) {
 
   var role: Group = 0, listed = Set<Text>()
   for at, member in members {
-    invariant identical(@roles, old @roles) and @quorums == old @quorums
+    invariant identical(@roles, old @roles) and @rules == old @rules
     invariant @is_declared == old @is_declared
     invariant role < 1 << @people.size and (at == 0 or role > 0)
 
@@ -344,11 +357,12 @@ fn begins_amount(word: Str) -> Bool {
     or (parse_number(word) is some(count) and 1 <= count <= groups.max_people)
 }
 
-fn Draft.add_rule(edit self, parts: Items) {
-  claim if succeeds { adds_rule(old self, parts, self) }
+fn Draft.add_rule(edit self, line_number: Int, parts: Items) {
+  claim if succeeds { adds_rule(old self, line_number, parts, self) }
 
   needs = parts.map(part => @parse_need(part))
-  @quorums.push(Quorum.of(needs) else fail Problem.too_few_people)
+  quorum = Quorum.of(needs) else fail Problem.too_few_people
+  @rules.push(Rule { line_number, quorum })
 }
 
 // Reads a phrase such as "Sato", "2 of managers" or "all three section heads".

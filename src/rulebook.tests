@@ -260,3 +260,9 @@ test "a damaged file is refused, or gives a policy that the solvers accept" (at:
   book = parse(input) catch _ { return }
   expect not book.policy.approves(0) and book.policy.approves(book.policy.group_count() - 1)
 }
+
+test "a rule's line number counts blank lines, comments and roles" {
+  book = parse("# rules\n\nx = A, B\r\napprove: A\n\ny = C\napprove: B and y  # rare\napprove: A\n")
+  expect book.rules.map(rule => rule.line_number) == [4, 7, 8]
+  expect book.rules.map(rule => rule.quorum.is_met_by(0b110)) == [false, true, false]
+}
