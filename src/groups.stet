@@ -63,7 +63,13 @@ pub fn swapped(group: Group, a: Person, b: Person) -> Group {
   if has(group, a) == has(group, b) { group } else { group ^ only(a) ^ only(b) }
 }
 
+// Fewer members come first, and then the group that has the earliest person who isn't in both.
+pub fn in_order(teams: [Group]) -> List<Group> {
+  teams.sorted_by(group => (size(group), members(group)))
+}
+
 expect members(0b10_0000_0101) == [0, 2, 9]
 expect size(0b1101) == 3
 expect without(0b111, 1) == 0b101 and without(0b101, 1) == 0b101
 expect swapped(0b011, 0, 2) == 0b110
+expect in_order([0b0111, 0b0110, 0b1001, 0b1000]) == [0b1000, 0b1001, 0b0110, 0b0111]

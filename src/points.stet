@@ -40,6 +40,19 @@ pub spec fn is_evenhanded(points: Points, policy: Policy) -> Bool {
   }
 }
 
+// The points pass no refused group. None are negative, those who never matter get zero, and
+// interchangeable people get the same.
+pub spec fn is_safe(points: Points, policy: Policy) -> Bool {
+  is_evenhanded(points, policy)
+    and (every weight in points.weights { weight >= 0 })
+    and (every person in 0..policy.headcount {
+      has_a_say(policy, person) or points.weights[person] == 0
+    })
+    and every group in 0..policy.group_count() {
+      if reaches_total(points, group) { policy.approves(group) }
+    }
+}
+
 pub fn Points.passes(self, group: Group) -> Bool {
   claim result == reaches_total(self, group)
 
@@ -80,6 +93,15 @@ pub fn Points.treats_alike(self, policy: Policy) -> Bool {
   })
 }
 
+pub fn Points.are_safe_for(self, policy: Policy) -> Bool {
+  claim result == is_safe(self, policy)
+
+  @treats_alike(policy)
+    and @weights.all(weight => weight >= 0)
+    and policy.headcount.all_below(person => policy.matters(person) or @weights[person] == 0)
+    and policy.group_count().all_below(group => policy.approves(group) or not @passes(group))
+}
+
 test "points match a policy only if they agree on every group" {
   any_two = Policy(3, group => groups.size(group) >= 2)
   expect Points { weights: [2, 3, 2], threshold: 4 }.matches(any_two)
@@ -97,4 +119,14 @@ test "points that approve the right groups can still have wrong zeros, or be une
 
   uneven = Points { weights: [2, 1, 0], threshold: 3 }
   expect uneven.matches(first_two) and not uneven.treats_alike(first_two)
+}
+
+test "safe points may ask for more than the rules do, but never for less" {
+  two_of_three = Policy(4, group => groups.size(group & 0b0111) >= 2)
+  expect Points { weights: [1, 1, 1, 0], threshold: each(2, 3) }.are_safe_for(two_of_three)
+  expect not Points { weights: [1, 1, 1, 0], threshold: 1 }.are_safe_for(two_of_three)
+
+  // These pass no refused group, but are uneven, negative, or not zero for a bystander.
+  weights = each([2, 1, 1, 0], [-1, -1, -1, 0], [1, 1, 1, 1])
+  expect not Points { weights: copy weights[..], threshold: 4 }.are_safe_for(two_of_three)
 }

@@ -140,6 +140,8 @@ pub spec fn is_whole_class(policy: Policy, class: Group) -> Bool {
   }
 }
 
+pub fn Policy.approved(self) -> List<Group> { @groups_where(group => @approves(group)) }
+
 // Lists the approved groups that can't spare anyone.
 pub fn Policy.minimal_approved(self) -> List<Group> {
   @groups_where(group => {

@@ -46,6 +46,31 @@ pub fn lowest_sums_for_five() -> Map<Int, Int> {
   lowest
 }
 
+// Whether those who are interchangeable under the policy still are under this table.
+pub fn keeps_classes(verdicts: Int, policy: Policy) -> Bool {
+  part = policy_of_five(verdicts)
+  policy.classes().all(class => {
+    members = groups.members(class)
+    members.all(member => part.are_interchangeable(members[0], member))
+  })
+}
+
+// Lower ranks come first: a member counts for more than all else, and having an earlier person for
+// more than having all the later ones.
+pub fn rank(group: Int) -> Int {
+  total(List.filled_by(10, person => 1024 - (512 >> person)), group)
+}
+
+// Has a line for each of these groups, which names its members.
+pub fn rules_file(headcount: Size, teams: [Group]) -> Text {
+  var text = "approvers: {List.filled_by(headcount, person => "P{person}").join(", ")}\n"
+  for team in teams {
+    text.add("approve: {groups.members(team).map(person => "P{person}").join(", ")}\n")
+  }
+
+  text
+}
+
 pub fn random_weighted_policy(edit rng: random.Rng) -> Policy {
   limit = rng.between(2, 200)
   var weights = List.filled_by(10, _ => rng.below(limit))

@@ -30,7 +30,7 @@ test "every policy for five people is split in two exactly when some two tests m
 
     // Interchangeable people get unequal points only if equal ones would take a third test.
     expect found.tests.all(part => part.treats_alike(policy))
-      or not has_two_that_make(verdicts, parts.filter(part => keeps_classes(part, policy)))
+      or not has_two_that_make(verdicts, parts.filter(part => samples.keeps_classes(part, policy)))
   }
 }
 
@@ -39,14 +39,6 @@ fn has_two_that_make(verdicts: Int, parts: [Int]) -> Bool {
   looser = parts.filter(part => (part | verdicts) == part)
   stricter.any(a => stricter.any(b => (a | b) == verdicts))
     or looser.any(a => looser.any(b => (a & b) == verdicts))
-}
-
-fn keeps_classes(verdicts: Int, policy: Policy) -> Bool {
-  part = samples.policy_of_five(verdicts)
-  policy.classes().all(class => {
-    members = groups.members(class)
-    members.all(member => part.are_interchangeable(members[0], member))
-  })
 }
 
 test "a policy for ten people that's made of two tests is split in two" (seed: u32, either: Bool) {

@@ -1,0 +1,50 @@
+// Finds the best points that pass no refused group, for rules that no points can match.
+import ./fitting { Demand, Fit, Scale }
+import ./groups { Group }
+import ./points { Points, is_safe }
+import ./policy { Policy }
+import ./rulebook { Rulebook }
+import ./solver
+
+// The search isn't proved, so whatever it finds is checked here.
+pub fn best_points(book: Rulebook) -> Points {
+  claim is_safe(result, book.policy)
+
+  // The search's own points needn't be whole, or treat alike all who have become interchangeable.
+  teams = groups_to_pass(book)
+  stricter = Policy(book.policy.headcount, group => teams.any(team => (team & group) == team))
+  :points(found) = solver.solve(stricter) else panic("the search had points for just these groups")
+  if not found.are_safe_for(book.policy) { panic("the points aren't safe") }
+
+  found
+}
+
+// Each line outranks all later lines and every single group, and each group outranks all later
+// groups. So the best points come from taking each in turn, unless it conflicts with those taken.
+fn groups_to_pass(book: Rulebook) -> List<Group> {
+  var search = Search(book.policy)
+  approved = groups.in_order(book.policy.approved())
+  for rule in book.rules {
+    search.try_to_pass(approved.filter(group => rule.quorum.is_met_by(group)))
+  }
+
+  for group in approved { search.try_to_pass([group]) }
+
+  search.fit.demands.filter(demand => demand.should_pass).map(demand => demand.group)
+}
+
+// The fit fails every refused group, and passes those that have been taken so far.
+type Search { scale: Scale, fit: Fit }
+
+fn Search.new(policy: Policy) -> Search {
+  scale = Scale.by_class(policy)
+  refusals = scale.distinct(fitting.demands_of(policy).filter(demand => not demand.should_pass))
+  fit = scale.extended(scale.empty_fit(), refusals) else panic("demands of one kind can't conflict")
+  Search { scale, fit }
+}
+
+// Takes all of these groups, or none of them.
+fn Search.try_to_pass(edit self, teams: [Group]) {
+  demands = teams.map(group => Demand { group, should_pass: true })
+  @fit = @scale.extended(copy @fit, demands) else return
+}
