@@ -182,7 +182,7 @@ fn Policy.groups_where(self, is_wanted: fn(Group) -> Bool) -> List<Group> {
   found
 }
 
-inline fn Policy.people_where(self, is_wanted: fn(Person) -> Bool) -> Group {
+pub inline fn Policy.people_where(self, is_wanted: fn(Person) -> Bool) -> Group {
   var found: Group = 0
   for person in 0..@headcount {
     invariant every other: Person {
