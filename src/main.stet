@@ -1,9 +1,10 @@
-// approval-points [FILE]
+// approval-points [--safe] [FILE]
 import cli
 import io
 import system
 import ./report
 import ./rulebook
+import ./safe
 import ./solver
 import ./split
 
@@ -17,8 +18,15 @@ import ./split
 //   approve: one director and two managers
 //   approve: Sato and Suzuki
 //
-// Exits with 0 if there are points, 1 if there are none, and 2 for bad input.
+// Where no exact points exist, it splits the rules into several tests. With
+// --safe, it gives safe points instead. They never pass a group that the rules
+// refuse, and it lists the approved groups that need an extra consent. Earlier
+// lines are favored, so put the most used "approve:" line first.
+//
+// Exits with 0 if there are exact points, 1 if there are none (even with
+// --safe), and 2 for bad input.
 data Options {
+  safe: Bool,             // give safe points in place of a split
   file: cli.FileOrDash?,  // the rules (standard input if left out)
 }
 
@@ -43,6 +51,8 @@ fn main() -> u8 {
 
   (answer, exit_code) = match solver.solve(book.policy) {
     :points(found) => (report.of_points(book, found), exit_points_found)
+    :impossible(evidence) if options.safe =>
+      (report.of_safe_points(book, evidence, safe.best_points(book)), exit_no_points)
     :impossible(evidence) =>
       (report.of_impossible(book, evidence, split.suggest(book.policy)), exit_no_points)
   }

@@ -2,7 +2,8 @@
 // that the answer is right for these rules.
 import unicode
 import ./groups { Group }
-import ./points { Points, is_evenhanded, is_exact, zeros_are_right }
+import ./losses { Shortfall }
+import ./points { Points, is_evenhanded, is_exact, is_safe, zeros_are_right }
 import ./rulebook { Rulebook }
 import ./split { Split, is_exact_split }
 import ./trade { Trade, is_failing_trade }
@@ -25,8 +26,16 @@ pub fn of_impossible(book: Rulebook, evidence: Trade, suggestion: Split) -> Text
   )
 }
 
+pub fn of_safe_points(book: Rulebook, evidence: Trade, found: Points) -> Text {
+  proved require is_failing_trade(evidence, book.policy)
+  proved require is_safe(found, book.policy)
+
+  (remarks_on_people(book) + explain_trade(book, evidence) + explain_safe(book, found)).join("\n")
+}
+
 const classes_heading = "Interchangeable approvers:\n"
 const bystanders_heading = "Consent never matters, so zero points:\n"
+const silenced_heading = "Consent matters under the rules, but gets zero points:\n"
 
 fn remarks_on_people(book: Rulebook) -> List<Text> {
   // It names each class of two or more, then the bystanders, and says nothing else.
@@ -86,6 +95,31 @@ table tests_needed(joining: split.Joining, count: Int) -> Str {
   :every_test | _ => "ALL of them"
 }
 
+fn explain_safe(book: Rulebook, found: Points) -> List<Text> {
+  approved = book.policy.approved()
+  passing = approved.count(group => found.passes(group))
+  working = losses.working_lines(book, found).map(number => "{number}")
+  rows = losses.shortfalls(book, found).map(row => shortfall_line(book, row))
+  var paragraphs: List<Text> = [
+    "These safe points pass {passing} of the {approved.size} approved groups, and no refused group.\n",
+    points_table(book, ["Points"], [found]),
+    "Lines that work as written: {if working.is_empty() { "none" } else { working.join(", ") }}\n",
+    "Approved by the rules, but short of points:\n" + rows.join(""),
+  ]
+
+  silenced = losses.silenced(book, found)
+  if silenced != 0 {
+    paragraphs.push(paragraph(book, silenced_heading, [silenced]))
+  }
+
+  paragraphs
+}
+
+fn shortfall_line(book: Rulebook, row: Shortfall) -> Text {
+  others = if row.others_like_it == 0 { "" } else { ", and {row.others_like_it} like it" }
+  "  {names_of(book, row.group)} (line {row.line_number}{others}): add {names_of(book, row.to_add)}\n"
+}
+
 fn paragraph(book: Rulebook, heading: Str, teams: [Group]) -> Text {
   heading + group_lines(book, teams)
 }
@@ -94,11 +128,15 @@ fn group_lines(book: Rulebook, teams: [Group]) -> Text {
   var repeats = Map<Group, Int>(), lines = ""
   for group in teams { repeats.increment(group) }
   for group, count in repeats {
-    names = groups.members(group).map(person => book.names[person]).join(", ")
+    names = names_of(book, group)
     lines.add(if count == 1 { "  {names}\n" } else { "  {names} (taken {count} times)\n" })
   }
 
   lines
+}
+
+fn names_of(book: Rulebook, group: Group) -> Text {
+  groups.members(group).map(person => book.names[person]).join(", ")
 }
 
 fn points_table(book: Rulebook, titles: [Text], columns: [Points]) -> Text {

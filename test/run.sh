@@ -29,6 +29,9 @@ echo 'approve: C and D' >> rules
 expect_exit 1 "$PROGRAM" < rules
 expect_text out 'No points can match these rules.'
 
+expect_exit 1 "$PROGRAM" --safe rules
+expect_text out 'C, D (line 3): add A'
+
 expect_exit 2 "$PROGRAM" missing
 expect_text err 'no such file or folder'
 
@@ -36,3 +39,5 @@ expect_exit 2 "$PROGRAM" --unknown
 
 expect_exit 0 "$PROGRAM" --help
 expect_text out usage
+expect_text out --safe
+expect_text out 'put the most used "approve:" line first'
