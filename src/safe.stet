@@ -25,16 +25,24 @@ fn groups_to_pass(book: Rulebook) -> List<Group> {
   var search = Search(book.policy)
   approved = groups.in_order(book.policy.approved())
   for rule in book.rules {
-    search.try_to_pass(approved.filter(group => rule.quorum.is_met_by(group)))
+    // Any larger group that meets the line contains one of these.
+    places = rule.quorum.needs.sum(need => need.count)
+    search.try_to_pass(
+      approved.filter(group => groups.size(group) == places and rule.quorum.is_met_by(group))
+    )
   }
 
   for group in approved { search.try_to_pass([group]) }
 
-  search.fit.demands.filter(demand => demand.should_pass).map(demand => demand.group)
+  search.taken.keys()
 }
 
-// The fit fails every refused group, and passes those that have been taken so far.
-type Search { scale: Scale, fit: Fit }
+type Search {
+  scale: Scale,
+  fit: Fit,  // This fails every refused group, and passes those that are taken.
+  taken: Set<Group> = Set(),
+  tried: Set<List<Group>> = Set(),  // In a long file, many lines come to the same thing.
+}
 
 fn Search.new(policy: Policy) -> Search {
   scale = Scale.by_class(policy)
@@ -45,6 +53,10 @@ fn Search.new(policy: Policy) -> Search {
 
 // Takes all of these groups, or none of them.
 fn Search.try_to_pass(edit self, teams: [Group]) {
-  demands = teams.map(group => Demand { group, should_pass: true })
+  untaken = teams.filter(group => not @taken.has(group))
+  if not @tried.add(untaken) { return }
+
+  demands = untaken.map(group => Demand { group, should_pass: true })
   @fit = @scale.extended(copy @fit, demands) else return
+  @taken.extend(untaken)
 }
