@@ -22,6 +22,15 @@ test "where no line can work, the smallest groups that can pass do" {
   expect best_points(book) == Points { weights: [1, 1, 1, 1], threshold: 3 }
 }
 
+// The last line can't work, and nothing else tells the last two people apart. Unequal points for
+// them would be smaller, but aren't what the command gives for the other lines.
+test "people who are interchangeable only under the safe points get the same" {
+  weighted = Policy(8, group => samples.total([7, 6, 6, 4, 4, 4, 3, 2], group) >= 12)
+  book = rulebook.parse(samples.rules_file(8, weighted.minimal_approved() + [0b0100_0001]))
+  expect not book.policy.are_interchangeable(6, 7)
+  expect best_points(book) == Points { weights: [8, 7, 7, 5, 5, 5, 3, 3], threshold: 14 }
+}
+
 // Each table of verdicts has one bit for each group of five people.
 test "every policy for five people gets the best safe points" {
   set_time_limit(120s)
