@@ -96,10 +96,13 @@ pub fn Points.treats_alike(self, policy: Policy) -> Bool {
 pub fn Points.are_safe_for(self, policy: Policy) -> Bool {
   claim result == is_safe(self, policy)
 
+  for group in 0..policy.group_count() {
+    if @passes(group) and not policy.approves(group) { return false }
+  }
+
   @treats_alike(policy)
     and @weights.all(weight => weight >= 0)
     and policy.headcount.all_below(person => policy.matters(person) or @weights[person] == 0)
-    and policy.group_count().all_below(group => policy.approves(group) or not @passes(group))
 }
 
 test "points match a policy only if they agree on every group" {

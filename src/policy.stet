@@ -29,6 +29,13 @@ pub fn Policy.new(headcount: Headcount, approves: fn(Group) -> Bool) -> Policy {
   Policy { headcount, verdicts: List.filled_by(1 << headcount, group => approves(group)) }
 }
 
+// Approves the groups that contain one of these teams.
+pub fn Policy.of_teams(headcount: Headcount, teams: [Group]) -> Policy {
+  require not teams.is_empty() and teams.all(team => 0 < team < 1 << headcount)
+
+  Policy(headcount, group => teams.any(team => (team & group) == team))
+}
+
 pub fn Policy.group_count(self) -> Int { 1 << @headcount }
 
 pub fn Policy.approves(self, group: Group) -> Bool { @verdicts[group] }

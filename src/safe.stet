@@ -11,8 +11,7 @@ pub fn best_points(book: Rulebook) -> Points {
   claim is_safe(result, book.policy)
 
   // The search's own points needn't be whole, or treat alike all who have become interchangeable.
-  teams = groups_to_pass(book)
-  stricter = Policy(book.policy.headcount, group => teams.any(team => (team & group) == team))
+  stricter = Policy.of_teams(book.policy.headcount, groups_to_pass(book))
   :points(found) = solver.solve(stricter) else panic("the search had points for just these groups")
   if not found.are_safe_for(book.policy) { panic("the points aren't safe") }
 
