@@ -65,6 +65,8 @@ pub fn swapped(group: Group, a: Person, b: Person) -> Group {
 
 // Fewer members come first, and then the group that has the earliest person who isn't in both.
 pub fn in_order(teams: [Group]) -> List<Group> {
+  claim every group: Group { result.has(group) == teams.has(group) }
+
   teams.sorted_by(group => (size(group), members(group)))
 }
 

@@ -147,14 +147,39 @@ pub spec fn is_whole_class(policy: Policy, class: Group) -> Bool {
   }
 }
 
-pub fn Policy.approved(self) -> List<Group> { @groups_where(group => @approves(group)) }
+pub fn Policy.approved(self) -> List<Group> {
+  claim every group: Group {
+    result.has(group) == (group < @group_count() and @approves(group))
+  }
+
+  @groups_where(group => @approves(group))
+}
+
+// Whether the group is approved, and has nobody to spare.
+pub spec fn is_minimal(policy: Policy, group: Group) -> Bool {
+  group < policy.group_count() and policy.approves(group) and every person: Person {
+    if groups.has(group, person) { not policy.approves(groups.without(group, person)) }
+  }
+}
 
 // Lists the approved groups that can't spare anyone.
 pub fn Policy.minimal_approved(self) -> List<Group> {
-  @groups_where(group => {
-    @approves(group)
-      and groups.members(group).all(person => not @approves(groups.without(group, person)))
-  })
+  claim every group: Group { result.has(group) == is_minimal(self, group) }
+
+  @groups_where(group => @approves(group) and not @can_spare_someone(group))
+}
+
+fn Policy.can_spare_someone(self, group: Group) -> Bool {
+  require group < @group_count()
+  claim result == any person: Person {
+    groups.has(group, person) and @approves(groups.without(group, person))
+  }
+
+  for person in 0..groups.max_people {
+    if groups.has(group, person) and @approves(groups.without(group, person)) { return true }
+  }
+
+  false
 }
 
 // Lists the refused groups that any one more person would get approved.
@@ -180,9 +205,11 @@ pub fn Policy.movers_that_overturn(self, a: Group, b: Group) -> Group? {
   none
 }
 
-fn Policy.groups_where(self, is_wanted: fn(Group) -> Bool) -> List<Group> {
+inline fn Policy.groups_where(self, is_wanted: fn(Group) -> Bool) -> List<Group> {
   var found = List<Group>()
   for group in 0..@group_count() {
+    invariant every other: Group { found.has(other) == (other < group and is_wanted(other)) }
+
     if is_wanted(group) { found.push(group) }
   }
 

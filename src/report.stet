@@ -96,6 +96,14 @@ table tests_needed(joining: split.Joining, count: Int) -> Str {
 }
 
 fn explain_safe(book: Rulebook, found: Points) -> List<Text> {
+  proved require is_safe(found, book.policy)
+
+  // It ends by naming anyone who has lost their say.
+  spec unheard = losses.silenced(book, found)
+  claim if unheard != 0 {
+    result.last() == paragraph(book, silenced_heading, [unheard])
+  }
+
   approved = book.policy.approved()
   passing = approved.count(group => found.passes(group))
   working = losses.working_lines(book, found).map(number => "{number}")
