@@ -37,13 +37,7 @@ pub fn working_lines(book: Rulebook, found: Points) -> List<Int> {
   }
 
   var numbers = List<Int>()
-  for at, rule in book.rules {
-    invariant every number: Int {
-      numbers.has(number) == any earlier in book.rules[..at] {
-        earlier.line_number == number and works_as_written(earlier, book.policy, found)
-      }
-    }
-
+  for rule in book.rules {
     works = not short.any(group => rule.quorum.is_met_by(group))
     prove works == works_as_written(rule, book.policy, found)
     if works { numbers.push(rule.line_number) }

@@ -288,8 +288,6 @@ fn Draft.add_role(edit self, title: Item, members: Items) {
 
   var role: Group = 0, listed = Set<Text>()
   for at, member in members {
-    invariant identical(@roles, old @roles) and @rules == old @rules
-    invariant @is_declared == old @is_declared
     invariant role < 1 << @people.size and (at == 0 or role > 0)
 
     // The list so far has had the effect that `defines_role` asks of the whole list.
