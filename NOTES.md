@@ -1,18 +1,23 @@
 # Notes
 
+## Open question
+- **What should `--total` do where rounding up would pass a refused group?** "All three directors and one of six managers" gets 6 and 1 out of 19. Out of 100 that rounds up to 32 and 6, so two directors and six managers would pass. Rules 1, 4 and 10 outrank the rounding, so there the command gives other points (33 and 1), or refuses the total if it finds none. Would you rather have it refuse in both cases?
+
 ## Rules that must always hold
 1. The points approve exactly the groups that my rules approve, unless they're printed as safe points.
 2. Someone whose consent never matters is pointed out and gets zero points, and nobody else is said never to matter. Only safe points can give anyone else zero.
 3. I'm never told that no points exist without being shown groups that prove it.
 4. A suggested split approves exactly the groups that my rules approve.
-5. When one test is enough, interchangeable people get the same points, and no smaller such points would work.
+5. When one test is enough, interchangeable people get the same points. Without `--total`, no smaller such points would work.
 6. A line that can't be understood is refused, and never skipped or guessed at.
 7. The empty group is refused, everyone together is approved, and one more consent never undoes an approval.
 8. If I declare my approvers, the table lists exactly those people, in my order.
 9. A file that was accepted before approvers could be declared gets the same answer, or is refused for one of the three slips or the `#` that README.md describes.
 10. Safe points never pass a group that my rules refuse.
 11. With safe points, nothing is lost silently. Every approved group that doesn't pass contains a listed group or one like it, and everyone with zero points is pointed out.
-12. Without `--safe`, every answer is as it was before there was such an option.
+12. Without `--safe` or `--total`, every answer is as it was before there were such options.
+13. With `--total N`, every test that's printed needs exactly N to pass.
+14. Without `--total`, every answer is as it was before there was such an option.
 
 ## Other rules
 - Names are compared without regard to case, runs of spaces, character width or invisible characters. Those include the selectors that pick a kanji's variant form, and a name is printed as it was first written. The same name in two roles is one person, and a name listed twice in one role is refused.
@@ -38,3 +43,7 @@
 - The count of groups that safe points pass covers everyone in the table, whether they matter or not.
 - The groups that are short of points are listed in that order, each with the first line that it meets. Those that differ only by swapping interchangeable people share the first one's row, even if they meet other lines.
 - The people to add to such a group are the fewest that make it pass, choosing those with the most points, and then those listed earlier.
+- `--total N` takes a whole number from 1 to 10000. Each person's points are multiplied by N, divided by their test's own total, and rounded up. Only the numbers in the table change.
+- Those rounded points are printed unless they'd pass a group that the rules refuse. A split is judged as a whole, so one of its tests may pass more groups than before.
+- Otherwise, each test that rounding would change gets the smallest points out of N that pass the same groups as before, with equal points for people who are interchangeable in that test. No other split or safe points are tried.
+- If none are found, the total is bad input. The message names the first refused group that rounding would pass, and doesn't say that no points exist.
