@@ -1,12 +1,13 @@
-// approval-points [--safe] [FILE]
+// approval-points [--safe] [--total N] [FILE]
 import cli
 import io
 import system
 import ./report
-import ./rulebook
+import ./rulebook { Rulebook }
 import ./safe
 import ./solver
 import ./split
+import ./totals { Total }
 
 // Converts approval rules into points for each approver and a passing total, or
 // shows that no such points exist. A rules file lists the approvers (optional,
@@ -23,14 +24,19 @@ import ./split
 // refuse, and it lists the approved groups that need an extra consent. Earlier
 // lines are favored, so put the most used "approve:" line first.
 //
+// With --total N, every test needs N to pass. Its points are scaled to N and
+// rounded up. If that would pass a group that the rules refuse, the total is
+// refused.
+//
 // Exits with 0 if there are exact points, 1 if there are none (even with
 // --safe), and 2 for bad input.
 data Options {
   safe: Bool,             // give safe points in place of a split
+  total: Total?,          // give the points out of this total, from 1 to 10000
   file: cli.FileOrDash?,  // the rules (standard input if left out)
 }
 
-Options is cli.Cli { file as "FILE" }
+Options is cli.Cli { total as "--total N", file as "FILE" }
 
 const exit_points_found: u8 = 0
 const exit_no_points: u8 = 1
@@ -41,6 +47,24 @@ fn report_error(exit_code: u8, message: Str) -> u8 {
   io.report(exit_code, "approval-points: {system.unquoted_line(message)}")
 }
 
+// Returns what to print, and the exit code.
+fn answer_for(book: Rulebook, wants_safe: Bool, total: Total?) -> (Text, u8) {
+  match solver.solve(book.policy) {
+    :points(smallest) => {
+      found = totals.convert_points(smallest, book.policy, total)
+      (report.of_points(book, found), exit_points_found)
+    }
+    :impossible(evidence) if wants_safe => {
+      found = totals.convert_points(safe.best_points(book), book.policy, total)
+      (report.of_safe_points(book, evidence, found), exit_no_points)
+    }
+    :impossible(evidence) => {
+      suggestion = totals.convert_split(split.suggest(book.policy), book.policy, total)
+      (report.of_impossible(book, evidence, suggestion), exit_no_points)
+    }
+  }
+}
+
 fn main() -> u8 {
   options = cli.read<Options>("approval-points") catch e { return cli.report(e) }
   input = io.reader_or_stdin(options.file?.path()).read_all() catch e {
@@ -49,12 +73,8 @@ fn main() -> u8 {
 
   book = rulebook.parse(input) catch e { return report_error(exit_bad_input, e.message()) }
 
-  (answer, exit_code) = match solver.solve(book.policy) {
-    :points(found) => (report.of_points(book, found), exit_points_found)
-    :impossible(evidence) if options.safe =>
-      (report.of_safe_points(book, evidence, safe.best_points(book)), exit_no_points)
-    :impossible(evidence) =>
-      (report.of_impossible(book, evidence, split.suggest(book.policy)), exit_no_points)
+  (answer, exit_code) = answer_for(book, options.safe, options.total) catch e {
+    return report_error(exit_bad_input, report.of_unusable_total(book, e))
   }
 
   io.with_stdout(print => print(answer)) catch e {

@@ -205,7 +205,7 @@ pub fn Policy.movers_that_overturn(self, a: Group, b: Group) -> Group? {
   none
 }
 
-inline fn Policy.groups_where(self, is_wanted: fn(Group) -> Bool) -> List<Group> {
+pub inline fn Policy.groups_where(self, is_wanted: fn(Group) -> Bool) -> List<Group> {
   var found = List<Group>()
   for group in 0..@group_count() {
     invariant every other: Group { found.has(other) == (other < group and is_wanted(other)) }

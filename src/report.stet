@@ -6,6 +6,7 @@ import ./losses { Shortfall }
 import ./points { Points, is_evenhanded, is_exact, is_safe, zeros_are_right }
 import ./rulebook { Rulebook }
 import ./split { Split, is_exact_split }
+import ./totals { Unusable }
 import ./trade { Trade, is_failing_trade }
 
 pub fn of_points(book: Rulebook, found: Points) -> Text {
@@ -31,6 +32,11 @@ pub fn of_safe_points(book: Rulebook, evidence: Trade, found: Points) -> Text {
   proved require is_safe(found, book.policy)
 
   (remarks_on_people(book) + explain_trade(book, evidence) + explain_safe(book, found)).join("\n")
+}
+
+pub fn of_unusable_total(book: Rulebook, problem: Unusable) -> Text {
+  "--total {problem.total} can't be used, since rounding up would pass a group that the rules refuse: "
+    + names_of(book, problem.refused)
 }
 
 const classes_heading = "Interchangeable approvers:\n"

@@ -19,14 +19,14 @@ pub spec fn is_exact_split(split: Split, policy: Policy) -> Bool {
   }
 }
 
-fn Split.passes(self, group: Group) -> Bool {
+pub fn Split.passes(self, group: Group) -> Bool {
   match @joining {
     :any_test => @tests.any(part => part.passes(group))
     :every_test => @tests.all(part => part.passes(group))
   }
 }
 
-fn Split.matches(self, policy: Policy) -> Bool {
+pub fn Split.matches(self, policy: Policy) -> Bool {
   claim result == is_exact_split(self, policy)
 
   policy.group_count().all_below(group => @passes(group) == policy.approves(group))

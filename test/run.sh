@@ -41,3 +41,4 @@ expect_exit 0 "$PROGRAM" --help
 expect_text out usage
 expect_text out --safe
 expect_text out 'put the most used "approve:" line first'
+expect_text out 'With --total N, every test needs N to pass'

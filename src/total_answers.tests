@@ -1,0 +1,236 @@
+// The answers to --total, from the real main on a simulated machine.
+import server/scenarios { CommandResult, run_command }
+import ./main
+
+const purchases = """
+  approvers: Sato, Suzuki, Tanaka, Ito, Kato
+  directors = Sato, Suzuki
+  managers = Tanaka, Ito, Kato
+  approve: one director and two managers
+  approve: Sato and Suzuki
+  """
+
+const ringi = """
+  approvers: Sato, Tanaka, Ito, Kato, Abe, Ono, Ueda, Mori
+
+  director = Sato
+  managers = Tanaka, Ito, Kato
+  section heads = Abe, Ono, Ueda
+  auditor = Mori
+
+  approve: one director and two managers
+  approve: all three section heads
+  """
+
+fn expect_answer(options: Str, rules: Str, answer: CommandResult) {
+  scenarios.run(main.main, autostart: false, files: [("rules.txt", rules)], () => {
+    expect run_command("{options} rules.txt") == answer
+    expect run_command(options, input: rules) == answer
+  })
+}
+
+test "points are given out of the total" with scenarios {
+  expected = """
+    Interchangeable approvers:
+      Sato, Suzuki
+      Tanaka, Ito, Kato
+
+    These points approve exactly the same groups as the rules.
+
+      Approver        Points
+      Sato                50
+      Suzuki              50
+      Tanaka              25
+      Ito                 25
+      Kato                25
+      Needed to pass     100
+
+    """
+  expect_answer("--total 100", purchases, CommandResult { stdout: expected })
+}
+
+test "points are rounded up, and zero stays zero" with scenarios {
+  rules = """
+    approvers: Abe, Ono, Ueda, Endo, Mori
+    section heads = Abe, Ono, Ueda, Endo
+    approve: three section heads
+    """
+  expected = """
+    Interchangeable approvers:
+      Abe, Ono, Ueda, Endo
+
+    Consent never matters, so zero points:
+      Mori
+
+    These points approve exactly the same groups as the rules.
+
+      Approver        Points
+      Abe                 34
+      Ono                 34
+      Ueda                34
+      Endo                34
+      Mori                 0
+      Needed to pass     100
+
+    """
+  expect_answer("--total 100", rules, CommandResult { stdout: expected })
+}
+
+test "each test of a split is converted from its own total" with scenarios {
+  expected = """
+    Interchangeable approvers:
+      Tanaka, Ito, Kato
+      Abe, Ono, Ueda
+
+    Consent never matters, so zero points:
+      Mori
+
+    No points can match these rules.
+
+    Each of these groups is approved:
+      Sato, Tanaka, Ito
+      Abe, Ono, Ueda
+
+    They can trade members to form these groups, which all fail:
+      Tanaka, Ito, Abe
+      Sato, Ono, Ueda
+
+    Trading doesn't change their combined points, so with any points, at least one
+    of the new groups would pass.
+
+    Split the rules into two tests, and approve a proposal that passes EITHER.
+
+      Approver        Test 1  Test 2
+      Sato                50       0
+      Tanaka              25       0
+      Ito                 25       0
+      Kato                25       0
+      Abe                  0      34
+      Ono                  0      34
+      Ueda                 0      34
+      Mori                 0       0
+      Needed to pass     100     100
+
+    """
+  expect_answer("--total 100", ringi, CommandResult { exit_code: 1, stdout: expected })
+}
+
+test "safe points are converted too" with scenarios {
+  expected = """
+    Interchangeable approvers:
+      Tanaka, Ito, Kato
+      Abe, Ono, Ueda
+
+    Consent never matters, so zero points:
+      Mori
+
+    No points can match these rules.
+
+    Each of these groups is approved:
+      Sato, Tanaka, Ito
+      Abe, Ono, Ueda
+
+    They can trade members to form these groups, which all fail:
+      Tanaka, Ito, Abe
+      Sato, Ono, Ueda
+
+    Trading doesn't change their combined points, so with any points, at least one
+    of the new groups would pass.
+
+    These safe points pass 72 of the 88 approved groups, and no refused group.
+
+      Approver        Points
+      Sato                50
+      Tanaka              25
+      Ito                 25
+      Kato                25
+      Abe                  9
+      Ono                  9
+      Ueda                 9
+      Mori                 0
+      Needed to pass     100
+
+    Lines that work as written: 8
+
+    Approved by the rules, but short of points:
+      Abe, Ono, Ueda (line 9): add Sato, Tanaka
+
+    """
+  expect_answer("--safe --total 100", ringi, CommandResult { exit_code: 1, stdout: expected })
+}
+
+test "rounding that changes no verdict is kept, even for a small total" with scenarios {
+  rules = """
+    approvers: 佐藤, 鈴木, 田中, 伊藤, 加藤
+    部長 = 佐藤, 鈴木
+    課長 = 田中, 伊藤, 加藤
+    approve: one 部長 and two 課長
+    approve: all 部長
+    """
+  expected = """
+    Interchangeable approvers:
+      佐藤, 鈴木
+      田中, 伊藤, 加藤
+
+    These points approve exactly the same groups as the rules.
+
+      Approver        Points
+      佐藤                 5
+      鈴木                 5
+      田中                 3
+      伊藤                 3
+      加藤                 3
+      Needed to pass      10
+
+    """
+  expect_answer("--total 10", rules, CommandResult { stdout: expected })
+}
+
+test "the total can be as high as 10000" with scenarios {
+  rules = """
+    approvers: Sato, Tanaka, Ito, Kato
+    managers = Tanaka, Ito, Kato
+    approve: Sato
+    approve: all managers
+    """
+  expected = """
+    Interchangeable approvers:
+      Tanaka, Ito, Kato
+
+    These points approve exactly the same groups as the rules.
+
+      Approver        Points
+      Sato             10000
+      Tanaka            3334
+      Ito               3334
+      Kato              3334
+      Needed to pass   10000
+
+    """
+  expect_answer("--total 10000", rules, CommandResult { stdout: expected })
+}
+
+test "a total that isn't a whole number from 1 to 10000 is bad input" with scenarios {
+  total = each("0", "10001", "ten", "-1", "2.5", "99999999999999999999", "")
+  scenarios.run(main.main, autostart: false, () => {
+    answer = run_command("--total {total}", input: purchases)
+    expect answer.exit_code == 2 and answer.stdout == ""
+    expect answer.stderr.lines()[0].contains("--total")
+  })
+}
+
+fn refusal(total: Int, group: Str) -> CommandResult {
+  reason = "rounding up would pass a group that the rules refuse: {group}"
+  CommandResult {
+    exit_code: 2,
+    stderr: "approval-points: --total {total} can't be used, since {reason}\n",
+  }
+}
+
+test "a total that's too small for exact points is refused" with scenarios {
+  expect_answer("--total 1", purchases, refusal(1, "Sato"))
+}
+
+test "a total that's too small for a split or for safe points is refused" with scenarios {
+  expect_answer(each("--total 2", "--safe --total 2"), ringi, refusal(2, "Sato, Tanaka"))
+}
