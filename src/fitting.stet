@@ -27,7 +27,17 @@ pub fn Scale.by_person(policy: Policy) -> Scale {
 
 // Fails with a Contradiction, which has a multiplier for each demand, if there are no such points.
 pub fn Scale.smallest_points(self, demands: [Demand]) -> Points {
-  values = simplex.cheapest_whole_solution(@costs(), demands.map(demand => @constraint(demand)))
+  constraints = demands.map(demand => @constraint(demand))
+  @points_from(simplex.cheapest_whole_solution(@costs(), constraints))
+}
+
+// Does the same for a threshold that's given, or returns none if there are no such points.
+pub fn Scale.smallest_out_of(self, demands: [Demand], threshold: Int) -> Points? {
+  constraints = @distinct(demands).map(demand => @constraint(demand))
+  @points_from(try simplex.cheapest_ending_in(@costs(), constraints, threshold))
+}
+
+fn Scale.points_from(self, values: [Int]) -> Points {
   var weights = List.filled(@headcount, 0)
   for index, tier in @tiers {
     for person in groups.members(tier) { weights[person] = values[index] }

@@ -25,14 +25,14 @@ import ./totals { Total }
 // lines are favored, so put the most used "approve:" line first.
 //
 // With --total N, every test needs N to pass. Its points are scaled to N and
-// rounded up. If that would pass a group that the rules refuse, the total is
-// refused.
+// rounded up. If that would pass a group that the rules refuse, it looks for
+// other points out of N, and refuses the total if it finds none.
 //
 // Exits with 0 if there are exact points, 1 if there are none (even with
 // --safe), and 2 for bad input.
 data Options {
   safe: Bool,             // give safe points in place of a split
-  total: Total?,          // give the points out of this total, from 1 to 10000
+  total: Total?,          // give the points out of this passing total
   file: cli.FileOrDash?,  // the rules (standard input if left out)
 }
 

@@ -129,16 +129,34 @@ pub fn cheapest_whole_solution(costs: [Int], constraints: [Constraint]) -> List<
 
   var root = Vertex.origin(costs)
   root.satisfy(constraints)
+  branch_from(root, constraints) else panic("some branch holds a whole solution")
+}
+
+// Does the same with the last variable held at `last`, or returns none if there's no such solution.
+// Scaling up no longer helps, so no variable may be above `last`, which makes the search end.
+pub fn cheapest_ending_in(costs: [Int], constraints: [Constraint], last: Int) -> List<Int>? {
+  floor = Constraint { coefficients: along_axis(costs.size, costs.size - 1, 1), bound: last }
+  ceilings = List.filled_by(costs.size, variable => {
+    Constraint { coefficients: along_axis(costs.size, variable, -1), bound: -last }
+  })
+
+  bounded = constraints + ceilings + [floor]
+  var root = Vertex.origin(costs)
+  root.satisfy(bounded) catch _ { return none }
+  branch_from(root, bounded)
+}
+
+fn branch_from(take root: Vertex, constraints: [Constraint]) -> List<Int>? {
   var open = Heap.of([Branch { vertex: root, limits: [] }], is_cheaper)
   loop {
-    branch = open.pop(is_cheaper) else panic("some branch holds a whole solution")
+    branch = try open.pop(is_cheaper)
     numerators = branch.vertex.point[1..]
     denominator = branch.vertex.denominator
     floors = numerators.map(numerator => numerator / denominator)
     variable = numerators.find_where(numerator => numerator % denominator != 0) else return floors
 
     for (sign, bound) in [(-1, -floors[variable]), (1, floors[variable] + 1)] {
-      limit = Constraint { coefficients: along_axis(costs.size, variable, sign), bound }
+      limit = Constraint { coefficients: along_axis(floors.size, variable, sign), bound }
       var next = Branch { vertex: branch.vertex, limits: branch.limits + [limit] }
       next.vertex.satisfy(constraints + next.limits) catch _ { continue }
       open.push(next, is_cheaper)

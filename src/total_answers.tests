@@ -234,3 +234,35 @@ test "a total that's too small for exact points is refused" with scenarios {
 test "a total that's too small for a split or for safe points is refused" with scenarios {
   expect_answer(each("--total 2", "--safe --total 2"), ringi, refusal(2, "Sato, Tanaka"))
 }
+
+// Rounding 6 and 1 out of 19 gives 32 and 6, so two directors and six managers would pass.
+test "other points are given where rounding would pass a refused group" with scenarios {
+  rules = """
+    directors = Sato, Suzuki, Mori
+    managers = Tanaka, Ito, Kato, Abe, Ono, Ueda
+    approve: all directors and one manager
+    """
+  expected = """
+    Interchangeable approvers:
+      Sato, Suzuki, Mori
+      Tanaka, Ito, Kato, Abe, Ono, Ueda
+
+    These points approve exactly the same groups as the rules.
+
+      Approver        Points
+      Sato                33
+      Suzuki              33
+      Mori                33
+      Tanaka               1
+      Ito                  1
+      Kato                 1
+      Abe                  1
+      Ono                  1
+      Ueda                 1
+      Needed to pass     100
+
+    """
+  expect_answer(each("--total 100", "--safe --total 100"), rules, CommandResult {
+    stdout: expected,
+  })
+}

@@ -1,5 +1,6 @@
 // Converts an answer to a passing total that the user chose, or leaves it alone if they chose none.
 // Rounding up can lift a refused group over the total, so rounded points are always checked.
+import ./fitting { Scale }
 import ./groups { Group }
 import ./points { Points }
 import ./policy { Policy }
@@ -27,7 +28,15 @@ pub fn convert_split(found: Split, policy: Policy, wanted: Total?) -> Split {
   rounded = Split { ..found, tests: found.tests.map(part => rounded_up(part, total)) }
   if rounded.matches(policy) { return rounded }
 
-  fail Unusable { total, refused: first_refused(policy, group => rounded.passes(group)) }
+  var tests = List<Points>()
+  for part in found.tests {
+    converted = equivalent(part, policy, total)
+      else fail Unusable { total, refused: first_refused(policy, group => rounded.passes(group)) }
+
+    tests.push(converted)
+  }
+
+  Split { ..found, tests }
 }
 
 fn rounded_up(found: Points, total: Total) -> Points {
@@ -35,13 +44,17 @@ fn rounded_up(found: Points, total: Total) -> Points {
   Points { weights, threshold: total }
 }
 
-// Looks for points out of this total that pass the same groups.
+// Looks for points out of this total that pass the same groups: the rounded ones, or else the
+// smallest.
 fn equivalent(found: Points, policy: Policy, total: Total) -> Points? {
   own = Policy.of_teams(policy.headcount, policy.groups_where(group => found.passes(group)))
   rounded = rounded_up(found, total)
   if rounded.matches(own) { return rounded }
 
-  none
+  smallest = try Scale.by_class(own).smallest_out_of(fitting.demands_of(own), total)
+  if not smallest.matches(own) { panic("the converted points pass other groups") }
+
+  smallest
 }
 
 fn first_refused(policy: Policy, passes: fn(Group) -> Bool) -> Group {
