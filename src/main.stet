@@ -49,6 +49,13 @@ fn report_error(exit_code: u8, message: Str) -> u8 {
 
 // Returns what to print, and the exit code.
 fn answer_for(book: Rulebook, wants_safe: Bool, total: Total?) -> (Text, u8) {
+  // Every test that's reported needs the chosen total.
+  claim before report.of_points(_, shown) { total is none or total == shown.threshold }
+  claim before report.of_safe_points(_, _, shown) { total is none or total == shown.threshold }
+  claim before report.of_impossible(_, _, shown) {
+    total is none or every part in shown.tests { total == part.threshold }
+  }
+
   match solver.solve(book.policy) {
     :points(smallest) => {
       found = totals.convert_points(smallest, book.policy, total)
