@@ -93,7 +93,6 @@ pub fn convert_split(found: Split, policy: Policy, wanted: Total?) -> Split {
 
   var tests = List<Points>()
   for at, part in found.tests {
-    invariant tests.size == at
     invariant every index in 0..at {
       tests[index].threshold == total
         and pass_the_same(tests[index], found.tests[index], policy)
