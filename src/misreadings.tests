@@ -1,0 +1,31 @@
+// Lines that would get points for rules that their writer didn't mean, through the real main.
+import server/scenarios { CommandResult, run_command }
+import ./main
+
+fn expect_answer(rules: Str, answer: CommandResult) {
+  scenarios.run(main.main, autostart: false, () => {
+    expect run_command("", input: rules) == answer
+  })
+}
+
+fn refusal(line: Int, message: Str) -> CommandResult {
+  CommandResult { exit_code: 2, stderr: "approval-points: line {line}: {message}\n" }
+}
+
+test "a look-alike role doesn't approve in place of a later one" with scenarios {
+  (rules, line, part) = each(
+    (
+      "approvers: Sato, Tanaka, Ito, Kato\nmanager = Sato\napprove: managers\nmanagers = Tanaka, Ito, Kato\n",
+      3,
+      "managers",
+    ),
+    (
+      "manager = Tanaka, Ito, Kato\napprove: all three managers\nmanagers = Abe, Ono\n",
+      2,
+      "all three managers",
+    ),
+  )
+  message = "\"{part}\" names the role \"managers\" but would be read as \"manager\", "
+    + "so rename one of them, and define each above the lines that use it"
+  expect_answer(rules, refusal(line, message))
+}
