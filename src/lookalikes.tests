@@ -52,6 +52,38 @@ fn check(text: Str, possible: Set<Meaning>, is_plain_part: Bool) {
   }
 }
 
+const any_amounts: List<Text> = ["", "1 ", "2 ", "2 of ", "all ", "all of ", "all 1 ", "all 2 of "]
+
+test "a part with a role's exact title never takes a look-alike, whether or not its count fits" {
+  set_time_limit(120s)
+  first = role_of(each(titles + ["2 head", "of head"]), each(0b0001, 0b0011))
+  second = role_of(each(titles), each(0b0001, 0b0011, 0b0100, 0b1100))
+  for amount in any_amounts {
+    part = amount + second.title
+    for roles in [[first, second], [second, first]] {
+      for count_above in 1..=2 {
+        check_people_taken(roles[..count_above], part, roles[count_above..])
+      }
+    }
+  }
+}
+
+fn check_people_taken(above: [Role], part: Str, below: [Role]) {
+  lines = above.map(role => role.line()) + ["approve: {part}\n"] + below.map(role => role.line())
+  book = rulebook.parse("approvers: P0, P1, P2, P3\n" + lines.join("")) catch _ { return }
+  taken = 0b1111 & ~book.policy.bystanders()
+
+  // "2 heads" may have the exact titles of two roles, and then only one of them can be taken.
+  expect (copy above + copy below).any(role => role.is_named_in(part) and role.group == taken)
+  expect below.all(role => not role.is_named_in(part) or role.group == taken)
+}
+
+fn role_of(title: Str, group: Group) -> Role {
+  Role { title, members: groups.members(group).map(person => "P{person}"), group }
+}
+
+fn Role.is_named_in(self, part: Str) -> Bool { any_amounts.any(amount => amount + @title == part) }
+
 fn Role.line(self) -> Text { "{@title} = {@members.join(", ")}\n" }
 
 // A part that gives a number, "of" and an exact title may be refused only for a second meaning,
