@@ -12,12 +12,13 @@
 6. A line that can't be understood is refused, and never skipped or guessed at.
 7. The empty group is refused, everyone together is approved, and one more consent never undoes an approval.
 8. If I declare my approvers, the table lists exactly those people, in my order.
-9. A file that was accepted before approvers could be declared gets the same answer, or is refused for one of the three slips or the `#` that README.md describes.
+9. A file that was accepted before approvers could be declared gets the same answer, or is refused for a reason that README.md gives.
 10. Safe points never pass a group that my rules refuse.
 11. With safe points, nothing is lost silently. Every approved group that doesn't pass contains a listed group or one like it, and everyone with zero points is pointed out.
 12. Without `--safe` or `--total`, every answer is as it was before there were such options.
 13. With `--total N`, every test that's printed needs exactly N to pass.
 14. Without `--total`, every answer is as it was before there was such an option.
+15. A part that gives a role's exact name is never read as a look-alike role, whatever the order of the lines.
 
 ## Other rules
 - Names are compared without regard to case, runs of spaces, character width or invisible characters. Those include the selectors that pick a kanji's variant form, and a name is printed as it was first written. The same name in two roles is one person, and a name listed twice in one role is refused.
@@ -26,6 +27,7 @@
 - A person with two roles fills one place, so "one director and two managers" always takes three people.
 - In an `approve:` line, a role's final "s" may be added or left off, and a role of one person needs no count. In a role's list, another role has to be named exactly.
 - A part of an `approve:` line is refused if it could ask for two different things, by any of the file's roles or people, even those below it. `one director` is refused if there are roles called both `director` and `directors`.
+- A part such as `2 floor` has the exact names of both `2 floor` and `floor`. If those have different people, it's refused unless both are above it, and it can only be asking for `2 floor`.
 - A role is refused if an earlier line has someone from outside it whose name reads as that role, such as `director` above `directors = …`. That goes for declared approvers too. No name can hold a colon or `=`.
 - A line that no group could meet is refused, as is `all three managers` if there aren't exactly three.
 - Points are never negative.

@@ -36,7 +36,8 @@ test "a part is accepted only if it has one meaning, wherever the roles are defi
   for part, possible in meanings {
     rule = "approve: {part}\n"
     check(top + second.line() + rule, possible, is_plain(part, [first, second]))
-    check(top + rule + second.line(), possible, is_plain(part, [first]))
+    names_later_role = part.cut(' ').1 == second.title
+    check(top + rule + second.line(), possible, is_plain(part, [first]) and not names_later_role)
   }
 }
 
@@ -52,7 +53,9 @@ fn check(text: Str, possible: Set<Meaning>, is_plain_part: Bool) {
   }
 }
 
-const any_amounts: List<Text> = ["", "1 ", "2 ", "2 of ", "all ", "all of ", "all 1 ", "all 2 of "]
+const any_amounts: List<Text> = [
+  "", "1 ", "2 ", "2 of ", "all ", "all of ", "all 1 ", "all 2 ", "all 2 of ",
+]
 
 test "a part with a role's exact title never takes a look-alike, whether or not its count fits" {
   set_time_limit(120s)

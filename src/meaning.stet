@@ -76,9 +76,9 @@ spec fn asks_for(draft: Draft, part: Item, need: Need) -> Bool {
       draft.people.get(person)?.key == part.key and need.among == groups.only(person)
     }
   } else {
-    draft.find_counted_role(part.key) is some((amount, role))
-      and need.among == role
-      and is_count_of(amount, groups.size(role), need.count)
+    draft.find_counted_role(part.key) is some(reading)
+      and need.among == reading.role
+      and is_count_of(reading.amount, groups.size(reading.role), need.count)
   }
 }
 

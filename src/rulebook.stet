@@ -43,6 +43,7 @@ pub type Problem =
   | too_many_people(Text)
   | unknown_name(Text)
   | ambiguous(Text)
+  | takes_lookalike(phrase: Text, named: Text, taken: Text)
   | missing_count(Text)
   | wrong_count(phrase: Text, role_size: Int)
   | too_few_people
@@ -83,6 +84,9 @@ fn Problem.message(self) -> Text {
     :unknown_name(phrase) => "\"{phrase}\" names no person or role from the lines above"
     :ambiguous(phrase) =>
       "\"{phrase}\" could mean more than one role or person, so rename one of them"
+    :takes_lookalike(phrase, named, taken) =>
+      "\"{phrase}\" names the role \"{named}\" but would be read as \"{taken}\", "
+        + "so rename one of them, and define each above the lines that use it"
     :missing_count(role) => "say how many, as in \"one of {role}\" or \"all of {role}\""
     :wrong_count(phrase, role_size) =>
       "\"{phrase}\" doesn't fit a role of {role_size.with_noun("person", "people")}"
@@ -144,9 +148,9 @@ pub fn parse(input: [u8]) -> Rulebook {
   if draft.rules.is_empty() { fail RulesError.no_rules }
 
   // This waits until the end, since a rule's second meaning may come from a line below it.
-  for index, bytes in lines {
-    draft.check_for_ambiguity(read_line(bytes)) catch problem {
-      fail RulesError.bad_line(index + 1, problem)
+  for part in draft.parts {
+    draft.check_for_ambiguity(part) catch problem {
+      fail RulesError.bad_line(part.line_number, problem)
     }
   }
 
@@ -212,12 +216,25 @@ fn without_comment(line: Str) -> Str {
   text
 }
 
+// A part of a rule, with its readings by the roles above it. The first is the one that was taken,
+// and a part that names a person has none.
+data Part { line_number: Int, phrase: Item, readings: List<Reading> }
+
+// One way to read a phrase as an amount of a role.
+data Reading {
+  amount: Amount,
+  title: Text,
+  role: Group,
+  is_exact: Bool,  // Whether the phrase has the title with no "s" added or left off.
+}
+
 // What the lines so far have said. Each role is under its title's key.
 type Draft {
   people: List<Item> = [],
   is_declared: Bool = false,  // Whether an "approvers:" line has listed all the people.
   roles: Map<Text, Group> = Map(),
   rules: List<Rule> = [],
+  parts: List<Part> = [],
 }
   // The same name is never two people.
   claim @people.all_distinct(person => person.key)
@@ -313,7 +330,7 @@ fn Draft.add_role(edit self, title: Item, members: Items) {
 fn Draft.person_mistaken_for(self, role: Group) -> Text? {
   for person, name in @people {
     if groups.has(role, person) { continue }
-    if @counted_roles(name.key).any(((_, found)) => found == role) { return name.text }
+    if @counted_roles(name.key).any(reading => reading.role == role) { return name.text }
   }
 
   none
@@ -358,9 +375,15 @@ fn begins_amount(word: Str) -> Bool {
 fn Draft.add_rule(edit self, line_number: Int, parts: Items) {
   claim if succeeds { adds_rule(old self, line_number, parts, self) }
 
+  @parts.append(parts.map(phrase => @read_part(line_number, phrase)))
   needs = parts.map(part => @parse_need(part))
   quorum = Quorum.of(needs) else fail Problem.too_few_people
   @rules.push(Rule { line_number, quorum })
+}
+
+fn Draft.read_part(self, line_number: Int, phrase: Item) -> Part {
+  is_person = @find_person(phrase.key) is not none
+  Part { line_number, phrase, readings: if is_person { [] } else { @counted_roles(phrase.key) } }
 }
 
 // Reads a phrase such as "Sato", "2 of managers" or "all three section heads".
@@ -375,7 +398,8 @@ fn Draft.parse_need(self, phrase: Item) -> Need {
     return Need { count: 1, among: groups.only(person) }
   }
 
-  (amount, role) = @find_counted_role(phrase.key) else fail Problem.unknown_name(phrase.text)
+  Reading { amount, role, .. } =
+    @find_counted_role(phrase.key) else fail Problem.unknown_name(phrase.text)
   role_size = groups.size(role)
   count = amount.count_in(role_size) else {
     if amount is :unstated { fail Problem.missing_count(phrase.text) }
@@ -385,10 +409,17 @@ fn Draft.parse_need(self, phrase: Item) -> Need {
   Need { count, among: role }
 }
 
-fn Draft.check_for_ambiguity(self, line: Line) {
-  :rule(parts) = line else return
-  for part in parts {
-    if @possible_needs(part.key).size > 1 { fail Problem.ambiguous(part.text) }
+fn Draft.check_for_ambiguity(self, part: Part) {
+  if @possible_needs(part.phrase.key).size > 1 { fail Problem.ambiguous(part.phrase.text) }
+
+  // An exact title counts even if the amount doesn't fit that role. A phrase such as "2 floor" can
+  // have two, and then the longer one is taken, so long as both were there to choose from.
+  taken = part.readings.first() else return
+  for named in @counted_roles(part.phrase.key) {
+    if not named.is_exact or named.role == taken.role { continue }
+    if not taken.is_exact or not part.readings.has(named) {
+      fail Problem.takes_lookalike(part.phrase.text, named.title, taken.title)
+    }
   }
 }
 
@@ -396,16 +427,17 @@ fn Draft.check_for_ambiguity(self, line: Line) {
 fn Draft.possible_needs(self, key: Str) -> Set<Need> {
   var needs = Set<Need>()
   if @find_person(key) is some(person) { needs.add(Need { count: 1, among: groups.only(person) }) }
-  for (amount, role) in @counted_roles(key) {
-    if amount.count_in(groups.size(role)) is some(count) { needs.add(Need { count, among: role }) }
+  for reading in @counted_roles(key) {
+    count = reading.amount.count_in(groups.size(reading.role)) else continue
+    needs.add(Need { count, among: reading.role })
   }
 
   needs
 }
 
-fn Draft.find_counted_role(self, key: Str) -> (Amount, Group)? {
-  claim if result is some((_, found)) {
-    any _, role in @roles { role == found }
+fn Draft.find_counted_role(self, key: Str) -> Reading? {
+  claim if result is some(found) {
+    any _, role in @roles { role == found.role }
   }
 
   @counted_roles(key).first()
@@ -413,17 +445,19 @@ fn Draft.find_counted_role(self, key: Str) -> (Amount, Group)? {
 
 // Lists the ways to read a phrase as an amount and a role. A role's name may itself begin with a
 // number, so the longest name comes first.
-fn Draft.counted_roles(self, key: Str) -> List<(Amount, Group)> {
-  claim every (_, found) in result {
-    any _, role in @roles { role == found }
+fn Draft.counted_roles(self, key: Str) -> List<Reading> {
+  claim every found in result {
+    any _, role in @roles { role == found.role }
   }
 
-  var readings = List<(Amount, Group)>()
+  var readings = List<Reading>()
   words = unicode.words(key)
   for start in 0..min(words.size, max_amount_words + 1) {
     amount = parse_amount(words[..start]) else continue
-    for title in spellings_of(words[start..].join(" ")) {
-      if @roles.get(title) is some(role) { readings.push((amount, role)) }
+    written = words[start..].join(" ")
+    for title in spellings_of(written) {
+      role = @roles.get(title) else continue
+      readings.push(Reading { amount, title, role, is_exact: title == written })
     }
   }
 

@@ -245,6 +245,17 @@ test "a part that could mean two things is refused" {
   panic("it was accepted")
 }
 
+test "an exact title isn't passed over for a look-alike, even if both are above the line" {
+  rules = "of head = A, B\nheads = C\napprove: 2 of heads"
+  expect parse(rules) fails :bad_line(3, :takes_lookalike("2 of heads", "heads", "of head"))
+}
+
+test "a look-alike does no harm if it has the same people, or isn't the one that's named" {
+  expect approvers("manager = A, B\napprove: all managers\nmanagers = B, A") == "AB"
+  expect approvers("manager = A\napprove: manager\nmanagers = B, C") == "A"
+  expect approvers("floor = A\n2 floor = B\napprove: 2 floor") == "B"
+}
+
 test "a role's own member may go by its title" {
   expect approvers("directors = Director, Deputy\napprove: director") == "Director"
 }
