@@ -29,3 +29,13 @@ test "a look-alike role doesn't approve in place of a later one" with scenarios 
     + "so rename one of them, and define each above the lines that use it"
   expect_answer(rules, refusal(line, message))
 }
+
+test "a title that holds \"and\" doesn't become two people" with scenarios {
+  rules = """
+    approvers: Sales and Marketing Head, Finance Head, Legal Head
+    heads = Sales and Marketing Head, Finance Head, Legal Head
+    approve: two heads
+    """
+  message = `instead of "and", use a comma between people, or "&" within a name`
+  expect_answer(rules, refusal(1, message))
+}
