@@ -27,6 +27,9 @@ const numbers: List<Text> = [
   "one", "two", "three", "four", "five", "six", "seven", "eight", "nine", "ten",
 ]
 
+const name_separators: List<Text> = [", ", "，", "､", "、"]
+const part_separators: List<Text> = [", ", " and ", ", and ", "、"]
+
 pub fn Office.verdicts(self) -> List<Bool> {
   List.filled_by(1 << @names.size, group => @teams.any(team => (team & group) == team))
 }
@@ -53,6 +56,7 @@ fn Office.declare(edit self, edit rng: random.Rng) {
     edit rng,
     pick(edit rng, ["approvers: ", "Approvers :", "ａｐｐｒｏｖｅｒｓ："]),
     @names,
+    name_separators,
   )
 }
 
@@ -73,7 +77,7 @@ fn Office.add_role(edit self, edit rng: random.Rng, title: Str) {
   }
 
   role = Role { title: title + pick(edit rng, ["", "s"]), members: members.keys() }
-  @add_line(edit rng, role.title + pick(edit rng, [" = ", "=", "＝"]), items)
+  @add_line(edit rng, role.title + pick(edit rng, [" = ", "=", "＝"]), items, name_separators)
   @roles.push(role)
 }
 
@@ -89,7 +93,8 @@ fn Office.add_rule(edit self, edit rng: random.Rng, may_be_impossible: Bool = fa
   }
 
   if teams.is_empty() { @impossible_line = @text.count("\n") + 1 }
-  @add_line(edit rng, pick(edit rng, ["approve: ", "Approve :", "approve："]), phrases)
+  start = pick(edit rng, ["approve: ", "Approve :", "approve："])
+  @add_line(edit rng, start, phrases, part_separators)
   @teams.add_all(teams)
 }
 
@@ -124,11 +129,9 @@ fn Office.draw_part(self, edit rng: random.Rng) -> (Text, Int, List<Int>) {
   (pick(edit rng, amounts) + title, count, role.members)
 }
 
-fn Office.add_line(edit self, edit rng: random.Rng, start: Str, items: [Text]) {
+fn Office.add_line(edit self, edit rng: random.Rng, start: Str, items: [Text], separators: [Text]) {
   @text.add(start + items[0])
-  for item in items[1..] {
-    @text.add(pick(edit rng, [", ", " and ", ", and ", "、"]) + item)
-  }
+  for item in items[1..] { @text.add(pick(edit rng, separators) + item) }
 
   @text.add(pick(edit rng, ["\n", "\r\n", "\n\n", " # approve: Sato\n"]))
 }

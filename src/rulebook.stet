@@ -31,6 +31,7 @@ pub type Problem =
   | unknown_form
   | empty_item
   | uses_or
+  | and_among_names
   | misplaced_approvers
   | undeclared(Text)
   | slip(name: Text, kind: Slip)
@@ -67,6 +68,7 @@ fn Problem.message(self) -> Text {
     :unknown_form => "expected \"ROLE = NAME, NAME\" or \"approve: WHO and WHO\""
     :empty_item => "a name is missing"
     :uses_or => "instead of \"or\", give each alternative its own \"approve:\" line"
+    :and_among_names => "instead of \"and\", use a comma between people, or \"&\" within a name"
     :misplaced_approvers => "there can be only one \"approvers:\" line, above every role and rule"
     :undeclared(name) =>
       "\"{name}\" isn't in the \"approvers:\" line, or a role from the lines above"
@@ -185,7 +187,7 @@ fn read_line(bytes: [u8]) -> Line {
 
   sides = unicode.split_where(line, c => c is '=' | '＝')
   if clauses is [label, names] and key_of(label) == "approvers" and sides.size == 1 {
-    return :approvers(items_of(names))
+    return :approvers(names_in(names))
   }
 
   if clauses.size > 1 { fail Problem.unknown_form }
@@ -196,7 +198,7 @@ fn read_line(bytes: [u8]) -> Line {
     fail Problem.bad_role_name(title.text)
   }
 
-  :role(title, items_of(members))
+  :role(title, names_in(members))
 }
 
 // After other text, a "#" has to stand apart, or it may be meant as part of a name like "Clerk #1".
@@ -504,10 +506,19 @@ fn parse_number(word: Str) -> Int? {
   number_words.find_where(name => name == word) else word.to_int()
 }
 
+// Only commas separate names, since an "and" may be meant as part of one.
+fn names_in(list: Str) -> List<Item> {
+  if split_at_commas(list).any(name => unicode.words(name).any(word => key_of(word) == "and")) {
+    fail Problem.and_among_names
+  }
+
+  items_of(list)
+}
+
 // Splits a list at each comma, "and" or ", and".
 fn items_of(list: Str) -> List<Item> {
   var items = List<Item>()
-  for index, part in unicode.split_where(list, c => c is ',' | '，' | '、' | '､') {
+  for index, part in split_at_commas(list) {
     var words = unicode.words(part).filter(word => not looks_blank(word))
     if words.any(word => key_of(word) == "or") { fail Problem.uses_or }
     if index > 0 and words is [first, ..] and key_of(first) == "and" { _ = words.remove(0) }
@@ -518,6 +529,10 @@ fn items_of(list: Str) -> List<Item> {
   }
 
   items
+}
+
+fn split_at_commas(list: Str) -> List<Str> {
+  unicode.split_where(list, c => c is ',' | '，' | '、' | '､')
 }
 
 // Names are compared without regard to case, spacing, full-width and half-width forms, or the

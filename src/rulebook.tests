@@ -119,7 +119,7 @@ fn without_invisible_marks(text: Str) -> Text {
 }
 
 test "declared approvers keep their order and spelling, and need no role" {
-  text = "# staff\n\napprovers: C, b and Ａ, D\nx = A, B\napprove: 1 x and c"
+  text = "# staff\n\napprovers: C, b, Ａ, D\nx = A, B\napprove: 1 x and c"
   expect parse(text).names == ["C", "b", "Ａ", "D"]
   expect approvers(text) == "Cb CＡ"
   expect approvers("approvers: A, B\napprove: B") == "B"
@@ -176,6 +176,8 @@ test "each mistake is refused, with its line" {
     ("x = A, B approve: A approve: B", `expected "ROLE = NAME, NAME" or "approve: WHO and WHO"`),
     ("approve = A, B", `"approve" can't be the name of a role`),
     ("x, y = A", `"x, y" can't be the name of a role`),
+    ("x and y = A", `"x and y" can't be the name of a role`),
+    ("x = Ito, and Kato", `instead of "and", use a comma between people, or "&" within a name`),
     ("approve:", "a name is missing"),
     ("approve: A and", "a name is missing"),
     ("x = A,, B", "a name is missing"),
