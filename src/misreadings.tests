@@ -39,3 +39,15 @@ test "a title that holds \"and\" doesn't become two people" with scenarios {
   message = `instead of "and", use a comma between people, or "&" within a name`
   expect_answer(rules, refusal(1, message))
 }
+
+test "\"one of\" before a list doesn't ask for everyone" with scenarios {
+  rules = """
+    president = Sato
+    treasurer = Ito
+    secretary = Abe
+    approve: one of president, treasurer, secretary
+    """
+  message = `"treasurer" has no count after "one of president", `
+    + "so define a role for the list, or put the uncounted parts first"
+  expect_answer(rules, refusal(4, message))
+}
