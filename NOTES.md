@@ -27,6 +27,7 @@
 - A person with two roles fills one place, so "one director and two managers" always takes three people.
 - In an `approve:` line, a role's final "s" may be added or left off, and a role of one person needs no count. In a role's list, another role has to be named exactly.
 - A part of an `approve:` line is refused if it could ask for two different things, by any of the file's roles or people, even those below it. `one director` is refused if there are roles called both `director` and `directors`.
+- `all three of managers` counts as `all`, so a part with no count may follow it. A number that's part of a person's or a role's name isn't a count.
 - A part such as `2 floor` has the exact names of both `2 floor` and `floor`. If those have different people, it's refused unless both are above it, and it can only be asking for `2 floor`.
 - A role is refused if an earlier line has someone from outside it whose name reads as that role, such as `director` above `directors = …`. That goes for declared approvers too. No name can hold a colon or `=`.
 - A line that no group could meet is refused, as is `all three managers` if there aren't exactly three.

@@ -87,6 +87,6 @@ spec fn is_count_of(amount: Amount, role_size: Int, count: Int) -> Bool {
     :unstated => count == 1 and role_size == 1
     :all => count == role_size
     :all_of(stated) => count == stated and role_size == stated
-    :at_least(stated) => count == stated and 1 <= stated <= role_size
+    :number(stated) | :number_of(stated) => count == stated and 1 <= stated <= role_size
   }
 }

@@ -84,11 +84,14 @@ fn Office.add_role(edit self, edit rng: random.Rng, title: Str) {
 fn Office.add_rule(edit self, edit rng: random.Rng, may_be_impossible: Bool = false) {
   var phrases = List<Text>(), teams = Set.of([0])
   for _ in 0..rng.between(1, 4) {
-    (phrase, count, candidates) = @draw_part(edit rng)
+    Part { phrase, is_counted, count, candidates } = @draw_part(edit rng)
     var larger = copy teams
     for _ in 0..count { larger = with_one_more(larger, candidates) }
     if larger.is_empty() and not may_be_impossible { continue }
-    phrases.push(phrase)
+
+    // A part with no count can't follow one like "two of managers".
+    limit = if is_counted { none } else { phrases.find_where(has_number_and_of) }
+    phrases.insert(limit else phrases.size, phrase)
     teams = larger
   }
 
@@ -96,6 +99,10 @@ fn Office.add_rule(edit self, edit rng: random.Rng, may_be_impossible: Bool = fa
   start = pick(edit rng, ["approve: ", "Approve :", "approve："])
   @add_line(edit rng, start, phrases, part_separators)
   @teams.add_all(teams)
+}
+
+fn has_number_and_of(phrase: Text) -> Bool {
+  phrase.contains(" of ") and not phrase.starts_with("all")
 }
 
 fn with_one_more(teams: Set<Int>, candidates: [Int]) -> Set<Int> {
@@ -109,11 +116,15 @@ fn with_one_more(teams: Set<Int>, candidates: [Int]) -> Set<Int> {
   larger
 }
 
-// Returns a part of a rule, how many places it stands for, and who may fill them.
-fn Office.draw_part(self, edit rng: random.Rng) -> (Text, Int, List<Int>) {
+// A part of a rule, whether it states a count, how many places it stands for, and who may fill
+// them.
+data Part { phrase: Text, is_counted: Bool, count: Int, candidates: List<Int> }
+
+fn Office.draw_part(self, edit rng: random.Rng) -> Part {
   if rng.chance(0.2) {
     person = rng.below(@names.size)
-    return (@names[person].upper_ascii(), 1, [person])
+    phrase = @names[person].upper_ascii()
+    return Part { phrase, is_counted: false, count: 1, candidates: [person] }
   }
 
   role = @roles[rng.below(@roles.size)]
@@ -126,7 +137,8 @@ fn Office.draw_part(self, edit rng: random.Rng) -> (Text, Int, List<Int>) {
 
   if role.members.size == 1 { amounts.push("") }
   title = role.title.trim_suffix("s") + pick(edit rng, ["", "s"])
-  (pick(edit rng, amounts) + title, count, role.members)
+  amount = pick(edit rng, amounts)
+  Part { phrase: amount + title, is_counted: amount != "", count, candidates: role.members }
 }
 
 fn Office.add_line(edit self, edit rng: random.Rng, start: Str, items: [Text], separators: [Text]) {

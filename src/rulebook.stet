@@ -46,6 +46,7 @@ pub type Problem =
   | ambiguous(Text)
   | takes_lookalike(phrase: Text, named: Text, taken: Text)
   | missing_count(Text)
+  | reads_as_choice(counted: Text, uncounted: Text)
   | wrong_count(phrase: Text, role_size: Int)
   | too_few_people
 
@@ -90,6 +91,8 @@ fn Problem.message(self) -> Text {
       "\"{phrase}\" names the role \"{named}\" but would be read as \"{taken}\", "
         + "so rename one of them, and define each above the lines that use it"
     :missing_count(role) => "say how many, as in \"one of {role}\" or \"all of {role}\""
+    :reads_as_choice(counted, uncounted) => "\"{uncounted}\" has no count after \"{counted}\", "
+      + "so define a role for the list, or put the uncounted parts first"
     :wrong_count(phrase, role_size) =>
       "\"{phrase}\" doesn't fit a role of {role_size.with_noun("person", "people")}"
     :too_few_people => "no group can meet this rule, since each person fills only one place in it"
@@ -374,11 +377,14 @@ fn begins_amount(word: Str) -> Bool {
     or (parse_number(word) is some(count) and 1 <= count <= groups.max_people)
 }
 
-fn Draft.add_rule(edit self, line_number: Int, parts: Items) {
-  claim if succeeds { adds_rule(old self, line_number, parts, self) }
+fn Draft.add_rule(edit self, line_number: Int, phrases: Items) {
+  claim if succeeds { adds_rule(old self, line_number, phrases, self) }
 
-  @parts.append(parts.map(phrase => @read_part(line_number, phrase)))
-  needs = parts.map(part => @parse_need(part))
+  parts = phrases.map(phrase => @read_part(line_number, phrase))
+  @check_for_choice(parts)
+  @parts.append(parts)
+
+  needs = phrases.map(phrase => @parse_need(phrase))
   quorum = Quorum.of(needs) else fail Problem.too_few_people
   @rules.push(Rule { line_number, quorum })
 }
@@ -387,6 +393,18 @@ fn Draft.read_part(self, line_number: Int, phrase: Item) -> Part {
   is_person = @find_person(phrase.key) is not none
   Part { line_number, phrase, readings: if is_person { [] } else { @counted_roles(phrase.key) } }
 }
+
+// Refuses a line such as "one of president, treasurer", which would ask for both.
+fn Draft.check_for_choice(self, parts: [Part]) {
+  start = parts.find_where(part => part.amount() is some(:number_of(_))) else return
+  for part in parts[start + 1..] {
+    if @find_person(part.phrase.key) is not none or part.amount() is some(:unstated) {
+      fail Problem.reads_as_choice(parts[start].phrase.text, part.phrase.text)
+    }
+  }
+}
+
+fn Part.amount(self) -> Amount? { @readings.first()?.amount }
 
 // Reads a phrase such as "Sato", "2 of managers" or "all three section heads".
 fn Draft.parse_need(self, phrase: Item) -> Need {
@@ -473,7 +491,7 @@ fn spellings_of(title: Str) -> List<Text> {
   spellings
 }
 
-type Amount = unstated | all | all_of(Int) | at_least(Int)
+type Amount = unstated | all | all_of(Int) | number(Int) | number_of(Int)
 
 // Returns none if the amount doesn't fit a role of this size.
 fn Amount.count_in(self, role_size: Int) -> Int? {
@@ -481,8 +499,8 @@ fn Amount.count_in(self, role_size: Int) -> Int? {
     :unstated if role_size == 1 => 1
     :all => role_size
     :all_of(stated) if stated == role_size => stated
-    :at_least(stated) if 1 <= stated <= role_size => stated
-    :unstated | :all_of(_) | :at_least(_) => none
+    :number(stated) | :number_of(stated) if 1 <= stated <= role_size => stated
+    :unstated | :all_of(_) | :number(_) | :number_of(_) => none
   }
 }
 
@@ -493,7 +511,8 @@ fn parse_amount(words: [Str]) -> Amount? {
     [] => :unstated
     ["all"] | ["all", "of"] => :all
     ["all", number] | ["all", number, "of"] => :all_of(try parse_number(number))
-    [number] | [number, "of"] => :at_least(try parse_number(number))
+    [number] => :number(try parse_number(number))
+    [number, "of"] => :number_of(try parse_number(number))
     else => none
   }
 }

@@ -37,6 +37,16 @@ test "each number word asks for that many people" {
   }
 }
 
+test "only a number and \"of\" makes the later parts need counts" {
+  expect complaint("approve: two of managers and {each("A", "directors")}")
+    .contains("has no count after")
+  expect complaint("approve: two of managers and 1 clerk").contains("names no person or role")
+  expect approvers("{staff}approve: A and two of managers") == "ACD ACE ADE"
+  expect approvers("{staff}approve: two managers and A") == "ACD ACE ADE"
+  expect approvers("{staff}approve: 1 of directors, 2 of managers") == "ACD BCD ACE BCE ADE BDE"
+  expect approvers("{staff}approve: all of managers and A") == "ACDE"
+}
+
 test "any one rule is enough" {
   expect approvers("{staff}approve: A and B\napprove: E\napprove: E and C") == "AB E"
 }
