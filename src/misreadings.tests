@@ -51,3 +51,35 @@ test "\"one of\" before a list doesn't ask for everyone" with scenarios {
     + "so define a role for the list, or put the uncounted parts first"
   expect_answer(rules, refusal(4, message))
 }
+
+test "\"approvers =\" doesn't turn off the check on names" with scenarios {
+  message = `no later line uses the role "approvers", `
+    + `so to declare everyone, write "approvers:" above every role and rule`
+  expect_answer(
+    "approvers = Sato, Ito, Abe\nbuyers = Sato, Itou\napprove: all buyers\n",
+    refusal(1, message),
+  )
+}
+
+test "lines that are only close to those mistakes get their points" with scenarios {
+  rules = """
+    president = Sato
+    approvers = Sales & Marketing Head, Finance Head, Anderson
+    approve: president and two of approvers
+    """
+  expected = """
+    Interchangeable approvers:
+      Sales & Marketing Head, Finance Head, Anderson
+
+    These points approve exactly the same groups as the rules.
+
+      Approver                Points
+      Sato                         2
+      Sales & Marketing Head       1
+      Finance Head                 1
+      Anderson                     1
+      Needed to pass               4
+
+    """
+  expect_answer(rules, CommandResult { stdout: expected })
+}
