@@ -139,6 +139,39 @@ test "a role can be called approvers" {
   expect approvers(each("", "approvers: A, B\n") + "approvers = A, B\napprove: 2 approvers") == "AB"
 }
 
+const lines_using_approvers: List<Text> = [
+  "approve: 2 of approvers",
+  "approve: A and one APPROVER",
+  "x = C, ａｐｐｒｏｖｅｒｓ",
+]
+
+// Each of these has the role's name or its people, without using it.
+const lines_near_approvers: List<Text> = [
+  "# approve: all approvers",
+  "approve: A, Approver",
+  "same = A, Approver\napprove: all same",
+  "chief approvers = A\napprove: all chief approvers",
+  "approve: one chief approver",
+]
+
+test "a role called approvers is refused exactly when no later line uses it" {
+  start = each("approvers =", "Approvers=", "ａｐｐｒｏｖｅｒｓ＝", "approvers\u{200b} =")
+  lines = lines_using_approvers + lines_near_approvers
+  first = each(lines)
+  second = each(lines.filter(line => line != first))
+  file = "chief approver = A\napprove: A\n{start} A, Approver\n{first}\n{second}"
+  if lines_using_approvers.has(first) or lines_using_approvers.has(second) {
+    expect complaint_about(file) == "accepted"
+  } else {
+    expect complaint_about(file).starts_with(`line 3: no later line uses the role "approvers"`)
+  }
+}
+
+test "using a look-alike of the role approvers doesn't count, even if it has the same people" {
+  rest = each("\napprovers = A\napprove: approver", "approve: approvers\napprovers = A")
+  expect complaint_about("approver = A\n{rest}").starts_with("line 3: no later line uses")
+}
+
 test "approvers are declared once, above every role and rule" {
   above = each("approvers: A\n", "\nx = A", "x = A\napprove: A", "approvers: A\napprove: A")
   expect complaint_about("{above}\napprovers: {each("A", "B")}\napprove: A")
