@@ -33,7 +33,7 @@
 - A line that no group could meet is refused, as is `all three managers` if there aren't exactly three.
 - Points are never negative.
 - People who never matter are listed as that alone, and not also as interchangeable.
-- `approvers = …` defines a role like any other.
+- A role called `approvers` is used if a later role includes it, or a later part asks for some of it, even as `one approver`. Naming its people, or another role of the same people, isn't a use.
 - People who appear in no rule still count toward the limit of ten.
 - "Small" points have the lowest sum, given that interchangeable people get equal points. Of those, the ones with the lower points for people listed earlier are chosen.
 - A split may need either test or both. It gives interchangeable people unequal points only where that saves a test. Its points are small, but not always the smallest.

@@ -33,6 +33,7 @@ pub type Problem =
   | uses_or
   | and_among_names
   | misplaced_approvers
+  | unused_approvers
   | undeclared(Text)
   | slip(name: Text, kind: Slip)
   | bad_role_name(Text)
@@ -71,6 +72,8 @@ fn Problem.message(self) -> Text {
     :uses_or => "instead of \"or\", give each alternative its own \"approve:\" line"
     :and_among_names => "instead of \"and\", use a comma between people, or \"&\" within a name"
     :misplaced_approvers => "there can be only one \"approvers:\" line, above every role and rule"
+    :unused_approvers => "no later line uses the role \"approvers\", "
+      + "so to declare everyone, write \"approvers:\" above every role and rule"
     :undeclared(name) =>
       "\"{name}\" isn't in the \"approvers:\" line, or a role from the lines above"
     :slip(name, kind) => "\"{name}\" {kind.message()}, "
@@ -159,6 +162,10 @@ pub fn parse(input: [u8]) -> Rulebook {
     }
   }
 
+  if draft.unused_roles.get("approvers") is some(line_number) {
+    fail RulesError.bad_line(line_number, :unused_approvers)
+  }
+
   policy = draft.policy()
   names = draft.people.map(person => person.text)
   Rulebook { names, rules: draft.rules, policy, drafts: proof_only(drafts) }
@@ -240,6 +247,7 @@ type Draft {
   roles: Map<Text, Group> = Map(),
   rules: List<Rule> = [],
   parts: List<Part> = [],
+  unused_roles: Map<Text, Int> = Map(),  // Each has the number of the line that defined it.
 }
   // The same name is never two people.
   claim @people.all_distinct(person => person.key)
@@ -286,7 +294,7 @@ fn Draft.add_line(edit self, line_number: Int, line: Line) {
   match line {
     :blank => {}
     :approvers(names) => @declare(names)
-    :role(title, members) => @add_role(title, members)
+    :role(title, members) => @add_role(line_number, title, members)
     :rule(parts) => @add_rule(line_number, parts)
   }
 }
@@ -305,7 +313,7 @@ fn Draft.declare(edit self, names: Items) {
   }
 }
 
-fn Draft.add_role(edit self, title: Item, members: Items) {
+fn Draft.add_role(edit self, line_number: Int, title: Item, members: Items) {
   claim if succeeds { defines_role(old self, title, members, self) }
 
   var role: Group = 0, listed = Set<Text>()
@@ -318,6 +326,7 @@ fn Draft.add_role(edit self, title: Item, members: Items) {
 
     if not listed.add(member.key) { fail Problem.listed_twice(member.text) }
     role |= @roles.get(member.key) else groups.only(@find_or_add_person(member))
+    @unused_roles.swap_remove(member.key)
   }
 
   if @roles.has(title.key) or @find_person(title.key) is not none {
@@ -325,6 +334,7 @@ fn Draft.add_role(edit self, title: Item, members: Items) {
   }
 
   @roles[title.key] = role
+  @unused_roles[title.key] = line_number
   if @person_mistaken_for(role) is some(name) {
     if @is_declared { fail Problem.declared_like_role(name) }
     fail Problem.used_too_early(name)
@@ -382,7 +392,10 @@ fn Draft.add_rule(edit self, line_number: Int, phrases: Items) {
 
   parts = phrases.map(phrase => @read_part(line_number, phrase))
   @check_for_choice(parts)
-  @parts.append(parts)
+  for part in parts {
+    if part.readings.first() is some(taken) { @unused_roles.swap_remove(taken.title) }
+    @parts.push(part)
+  }
 
   needs = phrases.map(phrase => @parse_need(phrase))
   quorum = Quorum.of(needs) else fail Problem.too_few_people
