@@ -266,3 +266,99 @@ test "other points are given where rounding would pass a refused group" with sce
     stdout: expected,
   })
 }
+
+const audited = """
+  directors = Sato, Suzuki
+  managers = Tanaka, Ito, Kato, Abe, Ono, Ueda
+  auditors = Mori, Endo
+  approve: one manager and two auditors
+  approve: one director and two managers
+  """
+
+const audited_evidence = """
+  Interchangeable approvers:
+    Sato, Suzuki
+    Tanaka, Ito, Kato, Abe, Ono, Ueda
+    Mori, Endo
+
+  No points can match these rules.
+
+  Each of these groups is approved:
+    Suzuki, Tanaka, Ito
+    Sato, Tanaka, Kato
+
+  They can trade members to form these groups, which all fail:
+    Sato, Suzuki, Tanaka
+    Tanaka, Ito, Kato
+
+  Trading doesn't change their combined points, so with any points, at least one
+  of the new groups would pass.
+
+
+  """
+
+test "safe points are fitted to a total that the best ones don't fit" with scenarios {
+  ending = """
+    These safe points pass 254 of the 765 approved groups, and no refused group.
+
+      Approver        Points
+      Sato                 3
+      Suzuki               3
+      Tanaka               8
+      Ito                  8
+      Kato                 8
+      Abe                  8
+      Ono                  8
+      Ueda                 8
+      Mori                46
+      Endo                46
+      Needed to pass     100
+
+    Lines that work as written: 4
+
+    Approved by the rules, but short of points:
+      Sato, Tanaka, Ito (line 5, and 29 like it): add Mori, Endo
+
+    """
+  answer = CommandResult { exit_code: 1, stdout: audited_evidence + ending }
+  expect_answer("--safe --total 100", audited, answer)
+}
+
+test "a small total can cost every line, and someone's say" with scenarios {
+  ending = """
+    These safe points pass 236 of the 765 approved groups, and no refused group.
+
+      Approver        Points
+      Sato                 4
+      Suzuki               4
+      Tanaka               1
+      Ito                  1
+      Kato                 1
+      Abe                  1
+      Ono                  1
+      Ueda                 1
+      Mori                 0
+      Endo                 0
+      Needed to pass      10
+
+    Lines that work as written: none
+
+    Approved by the rules, but short of points:
+      Sato, Tanaka, Ito (line 5, and 29 like it): add Suzuki
+      Tanaka, Mori, Endo (line 4, and 5 like it): add Sato, Suzuki, Ito
+
+    Consent matters under the rules, but gets zero points:
+      Mori, Endo
+
+    """
+  answer = CommandResult { exit_code: 1, stdout: audited_evidence + ending }
+  expect_answer("--safe --total 10", audited, answer)
+}
+
+test "a total is refused if no safe points out of it pass any group" with scenarios {
+  expect_answer("--safe --total 3", audited, refusal(3, "Sato, Mori"))
+}
+
+test "--safe doesn't stand in for exact points that don't fit the total" with scenarios {
+  expect_answer("--safe --total 2", purchases, refusal(2, "Sato, Tanaka"))
+}
