@@ -159,7 +159,9 @@ def check_drawn(rng):
 
     lines, wanted = [], rng.randint(1, 5)
     while len(lines) < wanted:
-        text, met = line_of(people, rng.sample(parts, rng.randint(2, 3)))
+        chosen = rng.sample(parts, rng.randint(2, 3))
+        chosen.sort(key=lambda part: " of " in part[0])  # A name can't follow a number and "of".
+        text, met = line_of(people, chosen)
         if met:
             lines.append((text, met))
     return check(people, roles, lines)
