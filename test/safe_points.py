@@ -1,18 +1,24 @@
 #!/usr/bin/env python3
-"""Compares all that --safe prints with a slow model of its rules, for up to ten people."""
+"""Compares all that --safe prints, with and without --total, with a slow model of its rules."""
 import os
 import random
 import re
 import subprocess
+from collections import Counter
 from itertools import combinations
 
 NAMES = "ABCDEFGHIJ"
 END_OF_EVIDENCE = "of the new groups would pass.\n\n"
+outcomes = Counter()  # What became of each total.
+
+
+def run_command(rules, *options):
+    command = [os.environ["PROGRAM"], *options]
+    return subprocess.run(command, input=rules, text=True, capture_output=True, timeout=60)
 
 
 def run(rules, *options):
-    command = [os.environ["PROGRAM"], *options]
-    done = subprocess.run(command, input=rules, text=True, capture_output=True, timeout=60)
+    done = run_command(rules, *options)
     assert done.stderr == "", done
     return done.returncode, done.stdout
 
@@ -61,6 +67,28 @@ def conflict(passing, failing):
     return True
 
 
+def score(weights, counts):
+    return sum(weight * count for weight, count in zip(weights, counts))
+
+
+def all_safe_weights(limits, failing, total):
+    """Lists all the weights, each up to its limit, that keep every failing vector below the total."""
+    found = [()]
+    for limit in limits:
+        found = [(*weights, last) for weights in found for last in range(limit + 1)]
+        found = [w for w in found if all(score(w, counts) < total for counts in failing)]
+    return found
+
+
+def points_in(output):
+    return {name: int(cell) for name, cell in re.findall(r"^  ([A-J]) +(\d+)$", output, re.M)}
+
+
+def table_of(points, total):
+    rows = [("Approver", "Points"), *sorted(points.items()), ("Needed to pass", total)]
+    return "".join(f"  {name:<14}  {cell:>6}\n" for name, cell in rows)
+
+
 def check(people, roles, lines):
     """Each line is its text and the groups that meet it. Returns what was printed."""
     heading = f"approvers: {listed(people)}\n"
@@ -81,11 +109,12 @@ def check(people, roles, lines):
         return all(group ^ {a, b} in approved for group in approved if len(group & {a, b}) == 1)
 
     classes = {frozenset(b for b in people if a == b or can_swap(a, b)) for a in people}
+    classes = sorted(classes, key=min)
 
     def makeup(group):
         return tuple(len(group & members) for members in classes)
 
-    points = {name: int(cell) for name, cell in re.findall(r"^  ([A-J]) +(\d+)$", output, re.M)}
+    points = points_in(output)
     total = int(re.search(r"Needed to pass +(\d+)", output)[1])
     passing = {group for group in groups if sum(points[name] for name in group) >= total}
     assert passing <= approved, rules
@@ -103,33 +132,70 @@ def check(people, roles, lines):
         else:
             assert conflict({makeup(group) for group in minimal(served | wanted)}, failing), rules
 
-    code, exact = run(heading + "".join(f"approve: {listed(team)}\n" for team in minimal(passing)))
+    def answer(points, passing, table):
+        working = ", ".join(str(number) for number, met in meeting.items() if met <= passing)
+        expected = plain[: plain.index(END_OF_EVIDENCE)] + END_OF_EVIDENCE
+        expected += f"These safe points pass {len(passing)} of the {len(approved)} approved "
+        expected += f"groups, and no refused group.\n\n{table}\n"
+        expected += f"Lines that work as written: {working or 'none'}\n\n"
+        expected += "Approved by the rules, but short of points:\n"
+
+        alike = {}
+        for group in sorted(minimal(approved) - passing, key=groups.index):
+            alike.setdefault(makeup(group), []).append(group)
+        for group, *others in alike.values():
+            number = min(number for number, met in meeting.items() if group in met)
+            extra = min(
+                (extra for extra in groups if not extra & group and extra | group in passing),
+                key=lambda extra: (len(extra), -sum(points[name] for name in extra)),
+            )
+            like_it = f", and {len(others)} like it" if others else ""
+            expected += f"  {listed(group)} (line {number}{like_it}): add {listed(extra)}\n"
+
+        assert all(points[name] == 0 for name in idle), rules
+        if silenced := {name for name in people if points[name] == 0} - idle:
+            expected += "\nConsent matters under the rules, but gets zero points:\n"
+            expected += f"  {listed(silenced)}\n"
+        return expected
+
+    stricter = heading + "".join(f"approve: {listed(team)}\n" for team in minimal(passing))
+    code, exact = run(stricter)
     assert code == 0, rules
-    working = ", ".join(str(number) for number, met in meeting.items() if met <= passing)
-    expected = plain[: plain.index(END_OF_EVIDENCE)] + END_OF_EVIDENCE
-    expected += f"These safe points pass {len(passing)} of the {len(approved)} approved groups, "
-    expected += f"and no refused group.\n\n{exact[exact.index('  Approver'):]}\n"
-    expected += f"Lines that work as written: {working or 'none'}\n\n"
-    expected += "Approved by the rules, but short of points:\n"
-
-    alike = {}
-    for group in sorted(minimal(approved) - passing, key=groups.index):
-        alike.setdefault(makeup(group), []).append(group)
-    for group, *others in alike.values():
-        number = min(number for number, met in meeting.items() if group in met)
-        extra = min(
-            (extra for extra in groups if not extra & group and extra | group in passing),
-            key=lambda extra: (len(extra), -sum(points[name] for name in extra)),
-        )
-        like_it = f", and {len(others)} like it" if others else ""
-        expected += f"  {listed(group)} (line {number}{like_it}): add {listed(extra)}\n"
-
-    assert all(points[name] == 0 for name in idle), rules
-    if silenced := {name for name in people if points[name] == 0} - idle:
-        expected += "\nConsent matters under the rules, but gets zero points:\n"
-        expected += f"  {listed(silenced)}\n"
-
+    expected = answer(points, passing, exact[exact.index("  Approver") :])
     assert output == expected, (rules, output, expected)
+
+    # These totals are as high as trying all the points allows.
+    highest = min(100, int(200_000 ** (1 / len(classes))) + 2)
+    wishes = [{makeup(group) for group in minimal(met)} for met in meeting.values()]
+    wishes += [{counts} for counts in dict.fromkeys(makeup(g) for g in groups if g in approved)]
+    for total in [random.Random(rules).randrange(1, highest), highest]:
+        limits = [0 if members <= idle else total for members in classes]
+        rivals = all_safe_weights(limits, failing, total)
+        for wish in wishes:
+            granting = [w for w in rivals if all(score(w, counts) >= total for counts in wish)]
+            rivals = granting or rivals
+
+        best = min(rivals, key=lambda weights: (score(weights, makeup(everyone)), weights))
+        fitted = {name: weight for members, weight in zip(classes, best) for name in members}
+        reaching = {group for group in groups if sum(fitted[name] for name in group) >= total}
+        done = run_command(rules, "--safe", "--total", str(total))
+        if not reaching:
+            assert (done.returncode, done.stdout) == (2, ""), (rules, done)
+            assert f"--total {total} can't be used" in done.stderr, (rules, done)
+            outcomes["refused"] += 1
+            continue
+
+        # Where the usual safe points can be converted, they are, just as exact ones would be.
+        table, outcome = table_of(fitted, total), "fitted"
+        if reaching == passing:
+            converted = run_command(stricter, "--total", str(total)).stdout
+            if converted:
+                table, outcome = converted[converted.index("  Approver") :], "converted"
+
+        expected = answer(points_in(table), reaching, table)
+        assert (done.returncode, done.stdout, done.stderr) == (1, expected, ""), (rules, done)
+        outcomes[outcome] += 1
+
     return output
 
 
@@ -175,3 +241,5 @@ for phrase in ["exactly the same", "written: none", "like it", "never matters", 
 # Hardly anyone is interchangeable in these, which makes the search work hard.
 for size, count in [(2, 8), (3, 12), (4, 30), (5, 126), (5, 245), (7, 20)]:
     assert "safe points" in check_teams(rng.sample(list(combinations(NAMES, size)), count))
+
+assert len(outcomes) == 3 and outcomes["fitted"] >= 100, outcomes
