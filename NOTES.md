@@ -1,8 +1,5 @@
 # Notes
 
-## Open question
-- **What should `--total` do where rounding up would pass a refused group?** "All three directors and one of six managers" gets 6 and 1 out of 19. Out of 100 that rounds up to 32 and 6, so two directors and six managers would pass. Rules 1, 4 and 10 outrank the rounding, so there the command gives other points (33 and 1), or refuses the total if it finds none. Would you rather have it refuse in both cases?
-
 ## Rules that must always hold
 1. The points approve exactly the groups that my rules approve, unless they're printed as safe points.
 2. Someone whose consent never matters is pointed out and gets zero points, and nobody else is said never to matter. Only safe points can give anyone else zero.
@@ -13,12 +10,15 @@
 7. The empty group is refused, everyone together is approved, and one more consent never undoes an approval.
 8. If I declare my approvers, the table lists exactly those people, in my order.
 9. A file that was accepted before approvers could be declared gets the same answer, or is refused for a reason that README.md gives.
-10. Safe points never pass a group that my rules refuse.
-11. With safe points, nothing is lost silently. Every approved group that doesn't pass contains a listed group or one like it, and everyone with zero points is pointed out.
+10. Safe points never pass a group that my rules refuse, whatever the total.
+11. With safe points, nothing is lost silently, whatever the total. Every approved group that doesn't pass contains a listed group or one like it, and everyone with zero points is pointed out.
 12. Without `--safe` or `--total`, every answer is as it was before there were such options.
 13. With `--total N`, every test that's printed needs exactly N to pass.
 14. Without `--total`, every answer is as it was before there was such an option.
 15. A part that gives a role's exact name is never read as a look-alike role, whatever the order of the lines.
+16. A run that gave a table before safe points could be fitted to a total gives the same answer.
+
+Rules 12, 14 and 16 give way to four refusals: a look-alike role, `and` in a list of names, an uncounted part after a number and `of`, and an unused role called `approvers`.
 
 ## Other rules
 - Names are compared without regard to case, runs of spaces, character width or invisible characters. Those include the selectors that pick a kanji's variant form, and a name is printed as it was first written. The same name in two roles is one person, and a name listed twice in one role is refused.
@@ -48,5 +48,7 @@
 - The people to add to such a group are the fewest that make it pass, choosing those with the most points, and then those listed earlier.
 - `--total N` takes a whole number from 1 to 10000. Each person's points are multiplied by N, divided by their test's own total, and rounded up. Only the numbers in the table change.
 - Those rounded points are printed unless they'd pass a group that the rules refuse. A split is judged as a whole, so one of its tests may pass more groups than before.
-- Otherwise, each test that rounding would change gets the smallest points out of N that pass the same groups as before, with equal points for people who are interchangeable in that test. No other split or safe points are tried.
-- If none are found, the total is bad input. The message names the first refused group that rounding would pass, and doesn't say that no points exist.
+- Otherwise, each test that rounding would change gets the smallest points out of N that pass the same groups as before, with equal points for people who are interchangeable in that test. No other split is tried.
+- If none are found for exact points or a split, the total is bad input. For safe points, the best safe points out of N are printed, and the total is bad input only if none pass any group.
+- The best safe points out of N give zero to those who never matter (rule 2), even where points for them would let more groups pass.
+- The message for a refused total names the first refused group that rounding would pass, and doesn't say that no points exist.

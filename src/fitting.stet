@@ -2,7 +2,7 @@
 import ./groups { Group, Headcount }
 import ./points { Points }
 import ./policy { Policy }
-import ./simplex { Constraint, Vertex }
+import ./simplex { Constraint, Goal, Vertex }
 
 pub data Demand { group: Group, should_pass: Bool }
 
@@ -31,10 +31,10 @@ pub fn Scale.smallest_points(self, demands: [Demand]) -> Points {
   @points_from(simplex.cheapest_whole_solution(@costs(), constraints))
 }
 
-// Does the same for a threshold that's given, or returns none if there are no such points.
-pub fn Scale.smallest_out_of(self, demands: [Demand], threshold: Int) -> Points? {
+// Finds whole points for a threshold that's given, or returns none if there are no such points.
+pub fn Scale.points_out_of(self, demands: [Demand], threshold: Int, goal: Goal) -> Points? {
   constraints = @distinct(demands).map(demand => @constraint(demand))
-  @points_from(try simplex.cheapest_ending_in(@costs(), constraints, threshold))
+  @points_from(try simplex.whole_solution_ending_in(@costs(), constraints, threshold, goal))
 }
 
 fn Scale.points_from(self, values: [Int]) -> Points {

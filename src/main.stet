@@ -26,7 +26,9 @@ import ./totals { Total }
 //
 // With --total N, every test needs N to pass. Its points are scaled to N and
 // rounded up. If that would pass a group that the rules refuse, it looks for
-// other points out of N, and refuses the total if it finds none.
+// other points out of N that pass the same groups as before. If it finds none
+// for exact points or a split, it refuses the total. For safe points, it gives
+// the best safe points out of N, and refuses only if those pass no group.
 //
 // Exits with 0 if there are exact points, 1 if there are none (even with
 // --safe), and 2 for bad input.
@@ -62,7 +64,7 @@ fn answer_for(book: Rulebook, wants_safe: Bool, total: Total?) -> (Text, u8) {
       (report.of_points(book, found), exit_points_found)
     }
     :impossible(evidence) if wants_safe => {
-      found = totals.convert_points(safe.best_points(book), book.policy, total)
+      found = safe.points_for(book, total)
       (report.of_safe_points(book, evidence, found), exit_no_points)
     }
     :impossible(evidence) => {

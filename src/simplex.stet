@@ -118,7 +118,13 @@ fn along_axis(size: Size, axis: Int, length: Int) -> List<Int> {
 
 type Branch { vertex: Vertex, limits: List<Constraint> }
 
-fn is_cheaper(a: Branch, b: Branch) -> Bool {
+// Where the constraints are loose, finding any whole solution can be thousands of times quicker.
+pub type Goal = cheapest | any
+
+// Whether to search `a` before `b`. Going deep first reaches some solution soonest.
+fn Goal.prefers(self, a: Branch, b: Branch) -> Bool {
+  if self is :any and a.limits.size != b.limits.size { return a.limits.size > b.limits.size }
+
   is_before(a.vertex.point, a.vertex.denominator, b.vertex.point, b.vertex.denominator)
 }
 
@@ -129,12 +135,17 @@ pub fn cheapest_whole_solution(costs: [Int], constraints: [Constraint]) -> List<
 
   var root = Vertex.origin(costs)
   root.satisfy(constraints)
-  branch_from(root, constraints) else panic("some branch holds a whole solution")
+  branch_from(root, constraints, :cheapest) else panic("some branch holds a whole solution")
 }
 
-// Does the same with the last variable held at `last`, or returns none if there's no such solution.
+// Finds a whole solution whose last variable is `last`, or returns none if there isn't one.
 // Scaling up no longer helps, so no variable may be above `last`, which makes the search end.
-pub fn cheapest_ending_in(costs: [Int], constraints: [Constraint], last: Int) -> List<Int>? {
+pub fn whole_solution_ending_in(
+  costs: [Int],
+  constraints: [Constraint],
+  last: Int,
+  goal: Goal,
+) -> List<Int>? {
   floor = Constraint { coefficients: along_axis(costs.size, costs.size - 1, 1), bound: last }
   ceilings = List.filled_by(costs.size, variable => {
     Constraint { coefficients: along_axis(costs.size, variable, -1), bound: -last }
@@ -143,13 +154,13 @@ pub fn cheapest_ending_in(costs: [Int], constraints: [Constraint], last: Int) ->
   bounded = constraints + ceilings + [floor]
   var root = Vertex.origin(costs)
   root.satisfy(bounded) catch _ { return none }
-  branch_from(root, bounded)
+  branch_from(root, bounded, goal)
 }
 
-fn branch_from(take root: Vertex, constraints: [Constraint]) -> List<Int>? {
-  var open = Heap.of([Branch { vertex: root, limits: [] }], is_cheaper)
+fn branch_from(take root: Vertex, constraints: [Constraint], goal: Goal) -> List<Int>? {
+  var open = Heap.of([Branch { vertex: root, limits: [] }], (a, b) => goal.prefers(a, b))
   loop {
-    branch = try open.pop(is_cheaper)
+    branch = try open.pop((a, b) => goal.prefers(a, b))
     numerators = branch.vertex.point[1..]
     denominator = branch.vertex.denominator
     floors = numerators.map(numerator => numerator / denominator)
@@ -159,7 +170,7 @@ fn branch_from(take root: Vertex, constraints: [Constraint]) -> List<Int>? {
       limit = Constraint { coefficients: along_axis(floors.size, variable, sign), bound }
       var next = Branch { vertex: branch.vertex, limits: branch.limits + [limit] }
       next.vertex.satisfy(constraints + next.limits) catch _ { continue }
-      open.push(next, is_cheaper)
+      open.push(next, (a, b) => goal.prefers(a, b))
     }
   }
 }

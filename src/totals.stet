@@ -148,7 +148,7 @@ fn equivalent(found: Points, policy: Policy, total: Total) -> Points? {
   if agree(rounded, found, policy) { return rounded }
 
   own = Policy.of_teams(policy.headcount, policy.groups_where(group => found.passes(group)))
-  smallest = try Scale.by_class(own).smallest_out_of(fitting.demands_of(own), total)
+  smallest = try Scale.by_class(own).points_out_of(fitting.demands_of(own), total, :cheapest)
 
   // The search isn't proved, so whatever it finds is checked here.
   if smallest.threshold != total { panic("the converted points have another total") }

@@ -42,3 +42,4 @@ expect_text out usage
 expect_text out --safe
 expect_text out 'put the most used "approve:" line first'
 expect_text out 'With --total N, every test needs N to pass'
+expect_text out 'the best safe points out of N'

@@ -32,9 +32,17 @@ def passing(test):
     return {group for group in GROUPS if sum(test[person] for person in group) >= test[-1]}
 
 
+def rules_for(approved):
+    lines = "".join(f"approve: {listed(group)}\n" for group in GROUPS if group in approved)
+    return f"approvers: {', '.join(PEOPLE)}\n{lines}"
+
+
+def fits(approved, total):
+    return run(rules_for(approved), "--total", str(total)).returncode == 0
+
+
 def check(approved, totals, *options):
-    rules = f"approvers: {', '.join(PEOPLE)}\n"
-    rules += "".join(f"approve: {listed(group)}\n" for group in GROUPS if group in approved)
+    rules = rules_for(approved)
     plain = run(rules, *options)
     before = printed_tests(plain.stdout)
     kind = "exact" if plain.returncode == 0 else "safe" if options else "split"
@@ -50,8 +58,18 @@ def check(approved, totals, *options):
             continue
 
         assert (done.returncode, done.stderr) == (plain.returncode, ""), done
-        assert TABLE.sub("", done.stdout) == TABLE.sub("", plain.stdout), done
         after = printed_tests(done.stdout)
+        if kind == "safe" and leaks and not fits(passing(before[0]), total):
+            [fitted] = after
+            assert fitted[-1] == total and min(fitted) >= 0, done
+            assert set() < passing(fitted) <= approved, done
+            opening = plain.stdout.partition("These safe points")[0]
+            count = f"These safe points pass {len(passing(fitted))} of the {len(approved)} "
+            assert done.stdout.startswith(opening + count), done
+            outcomes[kind, "fitted"] += 1
+            continue
+
+        assert TABLE.sub("", done.stdout) == TABLE.sub("", plain.stdout), done
         assert len(after) == len(before) and (leaks or after == rounded), done
         assert join(*map(passing, after)) == join(*map(passing, before)), done
         for old, scaled, new in zip(before, rounded, after):
@@ -81,4 +99,5 @@ for _ in range(20):
 barred = rng.sample([group for group in GROUPS if len(group) == 5], 126)
 check({group for group in GROUPS if len(group) >= 5 and group not in barred}, [10, 100, 10_000])
 
-assert len(outcomes) == 9, outcomes  # Each kind of answer was rounded, replaced and refused.
+# Each kind of answer was rounded, replaced and refused, and safe points were also fitted.
+assert len(outcomes) == 10, outcomes
