@@ -28,7 +28,7 @@ pub fn points_for(book: Rulebook, wanted: Total?) -> Points {
 }
 
 // The search isn't proved, so whatever it finds is checked here.
-pub fn best_points(book: Rulebook) -> Points {
+fn best_points(book: Rulebook) -> Points {
   claim is_safe(result, book.policy)
 
   // The search's own points needn't be whole, or treat alike all who have become interchangeable.
