@@ -9,7 +9,7 @@
 6. A line that can't be understood is refused, and never skipped or guessed at.
 7. The empty group is refused, everyone together is approved, and one more consent never undoes an approval.
 8. If I declare my approvers, the table lists exactly those people, in my order.
-9. A file that was accepted before approvers could be declared gets the same answer, or is refused for a reason that README.md gives.
+9. A file that was accepted before approvers could be declared gets the same answer, or is refused for one of the three slips or the `#` that README.md describes.
 10. Safe points never pass a group that my rules refuse, whatever the total.
 11. With safe points, nothing is lost silently, whatever the total. Every approved group that doesn't pass contains a listed group or one like it, and everyone with zero points is pointed out.
 12. Without `--safe` or `--total`, every answer is as it was before there were such options.
@@ -18,7 +18,7 @@
 15. A part that gives a role's exact name is never read as a look-alike role, whatever the order of the lines.
 16. A run that gave a table before safe points could be fitted to a total gives the same answer.
 
-Rules 12, 14 and 16 give way to four refusals: a look-alike role, `and` in a list of names, an uncounted part after a number and `of`, and an unused role called `approvers`.
+Rules 9, 12, 14 and 16 give way to four refusals: a look-alike role, `and` in a list of names, an uncounted part after a number and `of`, and an unused role called `approvers`.
 
 ## Other rules
 - Names are compared without regard to case, runs of spaces, character width or invisible characters. Those include the selectors that pick a kanji's variant form, and a name is printed as it was first written. The same name in two roles is one person, and a name listed twice in one role is refused.
