@@ -1,10 +1,14 @@
 // Reads a rules file. README.md describes the format.
-part meaning
+part rulebook/meaning
 
 import unicode
 import ./groups { Group, Person, is_within }
 import ./policy { Policy }
 import ./quorum { Need, Quorum, can_fill, stays_filled }
+import ./rulebook/amounts { Amount, begins_amount, max_amount_words, parse_amount }
+import ./rulebook/problems { Problem, RulesError, Slip }
+import ./rulebook/spelling { Item }
+import ./rulebook/syntax { Items, Line, lines_of, read_line }
 
 // An "approve:" line. Lines are numbered from 1, as in error messages.
 pub data Rule { line_number: Int, quorum: Quorum }
@@ -21,94 +25,6 @@ pub type Rulebook {
   claim every group in 0..@policy.group_count() {
     @policy.approves(group) == any rule in @rules { can_fill(rule.quorum.needs, group) }
   }
-
-pub type RulesError = bad_line(number: Int, problem: Problem) | no_rules
-
-pub type Problem =
-  | not_utf8
-  | control_character
-  | unclear_comment
-  | unknown_form
-  | empty_item
-  | uses_or
-  | and_among_names
-  | misplaced_approvers
-  | unused_approvers
-  | undeclared(Text)
-  | slip(name: Text, kind: Slip)
-  | bad_role_name(Text)
-  | name_taken(Text)
-  | listed_twice(Text)
-  | resembles_role(Text)
-  | used_too_early(Text)
-  | declared_like_role(Text)
-  | too_many_people(Text)
-  | unknown_name(Text)
-  | ambiguous(Text)
-  | takes_lookalike(phrase: Text, named: Text, taken: Text)
-  | missing_count(Text)
-  | reads_as_choice(counted: Text, uncounted: Text)
-  | wrong_count(phrase: Text, role_size: Int)
-  | too_few_people
-
-// Why a name that wasn't declared is unlikely to be a new person's.
-pub type Slip = has_separator | has_amount | respaces(earlier: Text)
-
-pub fn RulesError.message(self) -> Text {
-  match self {
-    :bad_line(number, problem) => "line {number}: {problem.message()}"
-    :no_rules => "there's no rule, such as \"approve: one director and two managers\""
-  }
-}
-
-fn Problem.message(self) -> Text {
-  match self {
-    :not_utf8 => "this isn't UTF-8 text"
-    :control_character => "this has a control character in it"
-    :unclear_comment =>
-      "to begin a comment, put a space on each side of \"#\", which no name can hold"
-    :unknown_form => "expected \"ROLE = NAME, NAME\" or \"approve: WHO and WHO\""
-    :empty_item => "a name is missing"
-    :uses_or => "instead of \"or\", give each alternative its own \"approve:\" line"
-    :and_among_names => "instead of \"and\", use a comma between people, or \"&\" within a name"
-    :misplaced_approvers => "there can be only one \"approvers:\" line, above every role and rule"
-    :unused_approvers => "no later line uses the role \"approvers\", "
-      + "so to declare everyone, write \"approvers:\" above every role and rule"
-    :undeclared(name) =>
-      "\"{name}\" isn't in the \"approvers:\" line, or a role from the lines above"
-    :slip(name, kind) => "\"{name}\" {kind.message()}, "
-      + "or declare everyone in an \"approvers:\" line if the name is right"
-    :bad_role_name(name) => "\"{name}\" can't be the name of a role"
-    :name_taken(name) => "\"{name}\" is already a person or a role"
-    :listed_twice(name) => "\"{name}\" is listed twice, and two people can't share a name"
-    :resembles_role(name) => "instead of \"{name}\", write just the role's exact name"
-    :used_too_early(name) =>
-      "\"{name}\" was read as a person, so define this role above the lines that use it"
-    :declared_like_role(name) =>
-      "the approver \"{name}\" could be mistaken for this role, so rename one of them"
-    :too_many_people(name) => "\"{name}\" is past the limit of {groups.max_people} approvers"
-    :unknown_name(phrase) => "\"{phrase}\" names no person or role from the lines above"
-    :ambiguous(phrase) =>
-      "\"{phrase}\" could mean more than one role or person, so rename one of them"
-    :takes_lookalike(phrase, named, taken) =>
-      "\"{phrase}\" names the role \"{named}\" but would be read as \"{taken}\", "
-        + "so rename one of them, and define each above the lines that use it"
-    :missing_count(role) => "say how many, as in \"one of {role}\" or \"all of {role}\""
-    :reads_as_choice(counted, uncounted) => "\"{uncounted}\" has no count after \"{counted}\", "
-      + "so define a role for the list, or put the uncounted parts first"
-    :wrong_count(phrase, role_size) =>
-      "\"{phrase}\" doesn't fit a role of {role_size.with_noun("person", "people")}"
-    :too_few_people => "no group can meet this rule, since each person fills only one place in it"
-  }
-}
-
-fn Slip.message(self) -> Text {
-  match self {
-    :has_separator => "looks like several people, so put commas between them"
-    :has_amount => "looks like a role, so write just an earlier role's exact name"
-    :respaces(earlier) => "differs from \"{earlier}\" only by spaces, so write them the same way"
-  }
-}
 
 pub fn parse(input: [u8]) -> Rulebook {
   // Starting from nothing, every line is understood and takes effect, in order.
@@ -169,63 +85,6 @@ pub fn parse(input: [u8]) -> Rulebook {
   policy = draft.policy()
   names = draft.people.map(person => person.text)
   Rulebook { names, rules: draft.rules, policy, drafts: proof_only(drafts) }
-}
-
-fn lines_of(input: [u8]) -> List<[u8]> { input.split('\n').list() }
-
-// A name or a part of a rule, as it's written, and by the `key_of` that it's compared by.
-data Item { text: Text, key: Text }
-
-fn Item.new(text: Str) -> Item { Item { text, key: key_of(text) } }
-
-type Items = List<Item> where it.size > 0
-type Line = blank | approvers(names: Items) | role(title: Item, members: Items) | rule(parts: Items)
-
-fn read_line(bytes: [u8]) -> Line {
-  whole_line = bytes.trim().utf8() else fail Problem.not_utf8
-
-  // Comments are checked too, or a stray kind of line break in one could hide the rule after it.
-  if whole_line.chars.any(c => c != '\t' and c.is_unsafe_to_print()) {
-    fail Problem.control_character
-  }
-
-  line = unicode.trim(without_comment(whole_line))
-  if looks_blank(line) { return :blank }
-
-  clauses = unicode.split_where(line, c => c is ':' | '：')
-  if clauses is [label, parts] and key_of(label) == "approve" { return :rule(items_of(parts)) }
-
-  sides = unicode.split_where(line, c => c is '=' | '＝')
-  if clauses is [label, names] and key_of(label) == "approvers" and sides.size == 1 {
-    return :approvers(names_in(names))
-  }
-
-  if clauses.size > 1 { fail Problem.unknown_form }
-
-  [name, members] = sides else fail Problem.unknown_form
-  title = Item(unicode.trim(name))
-  if title.key == "approve" or title.key.contains(":") or items_of(name).size != 1 {
-    fail Problem.bad_role_name(title.text)
-  }
-
-  :role(title, names_in(members))
-}
-
-// After other text, a "#" has to stand apart, or it may be meant as part of a name like "Clerk #1".
-fn without_comment(line: Str) -> Str {
-  [text, _, ..] = unicode.split_where(line, c => c is '#' | '＃') else return line
-  visible = without_invisible(text)
-  if unicode.trim(visible).is_empty() { return text }
-
-  has_space_before = visible.chars.last() is some(c) and c.is_space()
-  has_space_after = match without_invisible(line[text.size..]).chars.get(1) {
-    some(next) => next.is_space()
-    none => true
-  }
-
-  if not (has_space_before and has_space_after) { fail Problem.unclear_comment }
-
-  text
 }
 
 // A part of a rule, with its readings by the roles above it. The first is the one that was taken,
@@ -381,12 +240,6 @@ fn Draft.find_slip(self, key: Str) -> Slip? {
   :respaces(earlier.text)
 }
 
-// No rule could count to 0 or 1001, so a name may begin with one of those.
-fn begins_amount(word: Str) -> Bool {
-  word is "the" | "all" | "any"
-    or (parse_number(word) is some(count) and 1 <= count <= groups.max_people)
-}
-
 fn Draft.add_rule(edit self, line_number: Int, phrases: Items) {
   claim if succeeds { adds_rule(old self, line_number, phrases, self) }
 
@@ -503,78 +356,3 @@ fn spellings_of(title: Str) -> List<Text> {
   spellings.push_unique(title.trim_suffix("s"))
   spellings
 }
-
-type Amount = unstated | all | all_of(Int) | number(Int) | number_of(Int)
-
-// Returns none if the amount doesn't fit a role of this size.
-fn Amount.count_in(self, role_size: Int) -> Int? {
-  match self {
-    :unstated if role_size == 1 => 1
-    :all => role_size
-    :all_of(stated) if stated == role_size => stated
-    :number(stated) | :number_of(stated) if 1 <= stated <= role_size => stated
-    :unstated | :all_of(_) | :number(_) | :number_of(_) => none
-  }
-}
-
-const max_amount_words = 3  // As in "all three of".
-
-fn parse_amount(words: [Str]) -> Amount? {
-  match words {
-    [] => :unstated
-    ["all"] | ["all", "of"] => :all
-    ["all", number] | ["all", number, "of"] => :all_of(try parse_number(number))
-    [number] => :number(try parse_number(number))
-    [number, "of"] => :number_of(try parse_number(number))
-    else => none
-  }
-}
-
-const number_words: List<Text> = [
-  "zero", "one", "two", "three", "four", "five", "six", "seven", "eight", "nine", "ten",
-]
-
-fn parse_number(word: Str) -> Int? {
-  number_words.find_where(name => name == word) else word.to_int()
-}
-
-// Only commas separate names, since an "and" may be meant as part of one.
-fn names_in(list: Str) -> List<Item> {
-  if split_at_commas(list).any(name => unicode.words(name).any(word => key_of(word) == "and")) {
-    fail Problem.and_among_names
-  }
-
-  items_of(list)
-}
-
-// Splits a list at each comma, "and" or ", and".
-fn items_of(list: Str) -> List<Item> {
-  var items = List<Item>()
-  for index, part in split_at_commas(list) {
-    var words = unicode.words(part).filter(word => not looks_blank(word))
-    if words.any(word => key_of(word) == "or") { fail Problem.uses_or }
-    if index > 0 and words is [first, ..] and key_of(first) == "and" { _ = words.remove(0) }
-    for item in words.split_where(word => key_of(word) == "and") {
-      if item.is_empty() { fail Problem.empty_item }
-      items.push(Item(item.join(" ")))
-    }
-  }
-
-  items
-}
-
-fn split_at_commas(list: Str) -> List<Str> {
-  unicode.split_where(list, c => c is ',' | '，' | '、' | '､')
-}
-
-// Names are compared without regard to case, spacing, full-width and half-width forms, or the
-// invisible characters that come with pasted text.
-fn key_of(name: Str) -> Text {
-  unicode.words(unicode.name_key(unicode.nfkc(without_invisible(name)))).join(" ")
-}
-
-fn without_invisible(text: Str) -> Text {
-  unicode.split_where(text, c => unicode.is_default_ignorable(c)).join("")
-}
-
-fn looks_blank(text: Str) -> Bool { key_of(text).is_empty() }
