@@ -56,7 +56,7 @@ fn Draft.add_line(edit self, line_number: Int, line: Line) {
     :blank => {}
     :approvers(names) => @declare(names)
     :role(title, members) => @add_role(line_number, title, members)
-    :rule(parts) => @add_rule(line_number, parts)
+    :rule(phrases) => @add_rule(line_number, phrases)
   }
 }
 

@@ -6,7 +6,7 @@ spec fn takes_in(before: Draft, line_number: Int, line: Line, after: Draft) -> B
     :blank => identical(after, before)
     :approvers(names) => declares(before, names, after)
     :role(title, members) => defines_role(before, title, members, after)
-    :rule(parts) => adds_rule(before, line_number, parts, after)
+    :rule(phrases) => adds_rule(before, line_number, phrases, after)
   }
 }
 
@@ -57,26 +57,26 @@ spec fn is_among(name: Item, people: [Item]) -> Bool {
   any person in people { person.key == name.key }
 }
 
-// A rule is added to the earlier ones, with its line's number and a need for each of its parts.
-spec fn adds_rule(before: Draft, line_number: Int, parts: [Item], after: Draft) -> Bool {
+// A rule is added to the earlier ones, with its line's number and a need for each of its phrases.
+spec fn adds_rule(before: Draft, line_number: Int, phrases: [Item], after: Draft) -> Bool {
   after.rules.last() is some(added)
     and after.rules == before.rules + [added]
     and added.line_number == line_number
-    and added.quorum.needs.size == parts.size
-    and (every i, part in parts { asks_for(before, part, added.quorum.needs[i]) })
+    and added.quorum.needs.size == phrases.size
+    and (every i, phrase in phrases { asks_for(before, phrase, added.quorum.needs[i]) })
     and after.people == before.people
     and after.is_declared == before.is_declared
     and identical(after.roles, before.roles)
 }
 
-// A part that names a person asks for that person. Any other asks for some number of a role.
-spec fn asks_for(draft: Draft, part: Item, need: Need) -> Bool {
-  if is_among(part, draft.people) {
+// A phrase that names a person asks for that person. Any other asks for some number of a role.
+spec fn asks_for(draft: Draft, phrase: Item, need: Need) -> Bool {
+  if is_among(phrase, draft.people) {
     need.count == 1 and any person: Person {
-      draft.people.get(person)?.key == part.key and need.among == groups.only(person)
+      draft.people.get(person)?.key == phrase.key and need.among == groups.only(person)
     }
   } else {
-    draft.find_counted_role(part.key) is some(reading)
+    draft.find_counted_role(phrase.key) is some(reading)
       and need.among == reading.role
       and is_count_of(reading.amount, groups.size(reading.role), need.count)
   }

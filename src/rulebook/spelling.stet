@@ -1,7 +1,7 @@
 // Decides which spellings are the same name.
 import unicode
 
-// A name or a part of a rule, as it's written, and by the `key_of` that it's compared by.
+// A word, a name or a phrase. It's printed as its `text`, and compared by its `key`.
 pub data Item { text: Text, key: Text }
 
 pub fn Item.new(text: Str) -> Item { Item { text, key: key_of(text) } }

@@ -9,7 +9,7 @@ pub type Line =
   | blank
   | approvers(names: Items)
   | role(title: Item, members: Items)
-  | rule(parts: Items)
+  | rule(phrases: Items)
 
 pub fn lines_of(input: [u8]) -> List<[u8]> { input.split('\n').list() }
 
@@ -25,7 +25,9 @@ pub fn read_line(bytes: [u8]) -> Line {
   if looks_blank(line) { return :blank }
 
   clauses = unicode.split_where(line, c => c is ':' | '：')
-  if clauses is [label, parts] and key_of(label) == "approve" { return :rule(items_of(parts)) }
+  if clauses is [label, phrases] and key_of(label) == "approve" {
+    return :rule(phrases_in(phrases))
+  }
 
   sides = unicode.split_where(line, c => c is '=' | '＝')
   if clauses is [label, names] and key_of(label) == "approvers" and sides.size == 1 {
@@ -36,7 +38,7 @@ pub fn read_line(bytes: [u8]) -> Line {
 
   [name, members] = sides else fail Problem.unknown_form
   title = Item(unicode.trim(name))
-  if title.key == "approve" or title.key.contains(":") or items_of(name).size != 1 {
+  if title.key == "approve" or title.key.contains(":") or phrases_in(name).size != 1 {
     fail Problem.bad_role_name(title.text)
   }
 
@@ -62,30 +64,42 @@ fn without_comment(line: Str) -> Str {
 
 // Only commas separate names, since an "and" may be meant as part of one.
 fn names_in(list: Str) -> List<Item> {
-  if split_at_commas(list).any(name => unicode.words(name).any(word => key_of(word) == "and")) {
-    fail Problem.and_among_names
-  }
+  entries = entries_in(list)
+  if entries.any(words => words.any(word => word.key == "and")) { fail Problem.and_among_names }
 
-  items_of(list)
+  entries.map(words => {
+    check_for_or(words)
+    item_of(words)
+  })
 }
 
-// Splits a list at each comma, "and" or ", and".
-fn items_of(list: Str) -> List<Item> {
-  var items = List<Item>()
-  for index, part in split_at_commas(list) {
-    var words = unicode.words(part).filter(word => not looks_blank(word))
-    if words.any(word => key_of(word) == "or") { fail Problem.uses_or }
-    if index > 0 and words is [first, ..] and key_of(first) == "and" { _ = words.remove(0) }
-
-    for item in words.split_where(word => key_of(word) == "and") {
-      if item.is_empty() { fail Problem.empty_item }
-      items.push(Item(item.join(" ")))
+// Phrases are separated by a comma, "and" or ", and".
+fn phrases_in(list: Str) -> List<Item> {
+  var phrases = List<Item>()
+  for index, words in entries_in(list) {
+    check_for_or(words)
+    start = if index > 0 and words.first()?.key == "and" { 1 } else { 0 }
+    for phrase in words[start..].split_where(word => word.key == "and") {
+      phrases.push(item_of(phrase))
     }
   }
 
-  items
+  phrases
 }
 
-fn split_at_commas(list: Str) -> List<Str> {
-  unicode.split_where(list, c => c is ',' | '，' | '、' | '､')
+// Splits a list at its commas, and each entry into its visible words.
+fn entries_in(list: Str) -> List<List<Item>> {
+  unicode.split_where(list, c => c is ',' | '，' | '、' | '､').map(entry => {
+    unicode.words(entry).map(word => Item(word)).filter(word => not word.key.is_empty())
+  })
+}
+
+fn check_for_or(words: [Item]) {
+  if words.any(word => word.key == "or") { fail Problem.uses_or }
+}
+
+fn item_of(words: [Item]) -> Item {
+  if words.is_empty() { fail Problem.empty_item }
+
+  Item(words.map(word => word.text).join(" "))
 }
