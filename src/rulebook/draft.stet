@@ -1,11 +1,13 @@
 // Gathers the people, roles and rules of a file, a line at a time.
 part of rulebook
 
+data Role { line_number: Int, members: Group }
+
 // What the lines so far have said. Each role is under its title's key.
 type Draft {
   people: List<Item> = [],
   is_declared: Bool = false,  // Whether an "approvers:" line has listed all the people.
-  roles: Map<Text, Group> = Map(),
+  roles: Map<Text, Role> = Map(),
   rules: List<Rule> = [],
   parts: List<Part> = [],
   unused_roles: Map<Text, Int> = Map(),  // Each has the number of the line that defined it.
@@ -16,7 +18,7 @@ type Draft {
   claim @is_declared or @people.all_distinct(person => person.key.replace(" ", ""))
   claim @people.size <= groups.max_people
   // Roles hold only these people. Each rule asks for someone, and they could meet it together.
-  claim every _, role in @roles { 0 < role < 1 << @people.size }
+  claim every _, role in @roles { 0 < role.members < 1 << @people.size }
   claim every rule in @rules {
     rule.quorum.needs.size > 0 and can_fill(rule.quorum.needs, groups.everyone)
   }
@@ -86,7 +88,13 @@ fn Draft.add_role(edit self, line_number: Int, title: Item, members: Items) {
     invariant holds_just(role, members[..at], @roles, @people)
 
     if not listed.add(member.key) { fail Problem.listed_twice(member.text) }
-    role |= @roles.get(member.key) else groups.only(@find_or_add_person(member))
+    added = match @roles.get(member.key) {
+      some(inner) => inner.members
+      none => groups.only(@find_or_add_person(member))
+    }
+
+    proof joining_adds_no_stranger(role, added, @people.size)
+    role |= added
     @unused_roles.swap_remove(member.key)
   }
 
@@ -94,7 +102,7 @@ fn Draft.add_role(edit self, line_number: Int, title: Item, members: Items) {
     fail Problem.name_taken(title.text)
   }
 
-  @roles[title.key] = role
+  @roles[title.key] = Role { line_number, members: role }
   @unused_roles[title.key] = line_number
   if @person_mistaken_for(role) is some(name) {
     if @is_declared { fail Problem.declared_like_role(name) }
@@ -102,11 +110,16 @@ fn Draft.add_role(edit self, line_number: Int, title: Item, members: Items) {
   }
 }
 
+proof fn joining_adds_no_stranger(a: Group, b: Group, headcount: groups.Headcount) {
+  require a < 1 << headcount and b < 1 << headcount
+  claim (a | b) < 1 << headcount
+}
+
 // Finds someone from outside a role whose name, such as "2 managers", reads as a use of that role.
 fn Draft.person_mistaken_for(self, role: Group) -> Text? {
   for person, name in @people {
     if groups.has(role, person) { continue }
-    if @counted_roles(name.key).any(reading => reading.role == role) { return name.text }
+    if @readings_of(name.key).any(reading => reading.role.members == role) { return name.text }
   }
 
   none
@@ -124,7 +137,7 @@ fn Draft.find_or_add_person(edit self, name: Item) -> Person {
   claim if @is_declared { succeeds == is_among(name, old @people) }
 
   if @find_person(name.key) is some(known) { return known }
-  if @find_counted_role(name.key) is not none { fail Problem.resembles_role(name.text) }
+  if @first_reading(name.key) is not none { fail Problem.resembles_role(name.text) }
   if @is_declared { fail Problem.undeclared(name.text) }
   if @find_slip(name.key) is some(kind) { fail Problem.slip(name.text, kind) }
   if @people.size == groups.max_people { fail Problem.too_many_people(name.text) }
@@ -146,13 +159,12 @@ fn Draft.add_rule(edit self, line_number: Int, phrases: Items) {
   claim if succeeds { adds_rule(old self, line_number, phrases, self) }
 
   parts = phrases.map(phrase => @read_part(line_number, phrase))
-  @check_for_choice(parts)
+  check_for_choice(parts)
+  quorum = Quorum.of(parts.map(part => part.need())) else fail Problem.too_few_people
+  @rules.push(Rule { line_number, quorum })
   for part in parts {
-    if part.readings.first() is some(taken) { @unused_roles.swap_remove(taken.title) }
-    @parts.push(part)
+    if part.subject is :role(reading) { @unused_roles.swap_remove(reading.title) }
   }
 
-  needs = phrases.map(phrase => @parse_need(phrase))
-  quorum = Quorum.of(needs) else fail Problem.too_few_people
-  @rules.push(Rule { line_number, quorum })
+  @parts.append(parts)
 }

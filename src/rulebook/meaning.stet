@@ -22,7 +22,7 @@ spec fn declares(before: Draft, names: [Item], after: Draft) -> Bool {
 spec fn defines_role(before: Draft, title: Item, members: [Item], after: Draft) -> Bool {
   not before.roles.has(title.key)
     and after.roles.get(title.key) is some(role)
-    and holds_just(role, members, before.roles, after.people)
+    and holds_just(role.members, members, before.roles, after.people)
     and introduces(before, members, after.people)
     and (every key: Text {
       key == title.key or after.roles.get(key) == before.roles.get(key)
@@ -31,15 +31,15 @@ spec fn defines_role(before: Draft, title: Item, members: [Item], after: Draft) 
     and after.is_declared == before.is_declared
 }
 
-spec fn holds_just(role: Group, members: [Item], roles: Map<Text, Group>, people: [Item]) -> Bool {
+spec fn holds_just(role: Group, members: [Item], roles: Map<Text, Role>, people: [Item]) -> Bool {
   every person: Person {
     groups.has(role, person) == any member in members { stands_for(member, person, roles, people) }
   }
 }
 
-spec fn stands_for(member: Item, person: Person, roles: Map<Text, Group>, people: [Item]) -> Bool {
+spec fn stands_for(member: Item, person: Person, roles: Map<Text, Role>, people: [Item]) -> Bool {
   match roles.get(member.key) {
-    some(inner) => groups.has(inner, person)
+    some(inner) => groups.has(inner.members, person)
     none => person < people.size and people[person].key == member.key
   }
 }
@@ -76,9 +76,9 @@ spec fn asks_for(draft: Draft, phrase: Item, need: Need) -> Bool {
       draft.people.get(person)?.key == phrase.key and need.among == groups.only(person)
     }
   } else {
-    draft.find_counted_role(phrase.key) is some(reading)
-      and need.among == reading.role
-      and is_count_of(reading.amount, groups.size(reading.role), need.count)
+    draft.first_reading(phrase.key) is some(reading)
+      and need.among == reading.role.members
+      and is_count_of(reading.amount, groups.size(reading.role.members), need.count)
   }
 }
 

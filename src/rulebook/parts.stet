@@ -1,48 +1,59 @@
 // Reads the parts of an "approve:" line, and refuses those that could be misread.
 part of rulebook
 
-// A part of a rule, with its readings by the roles above it. The first is the one that was taken,
-// and a part that names a person has none.
-data Part { line_number: Int, phrase: Item, readings: List<Reading> }
+// A phrase such as "Sato", "2 of managers" or "all three section heads", once it's been looked up.
+data Part { line_number: Int, phrase: Item, subject: Subject }
+
+// What a phrase refers to, going by the lines above it.
+type Subject = person(Person) | role(Reading) | unknown
 
 fn Draft.read_part(self, line_number: Int, phrase: Item) -> Part {
-  is_person = @find_person(phrase.key) is not none
-  Part { line_number, phrase, readings: if is_person { [] } else { @counted_roles(phrase.key) } }
+  claim if result.need() returns need { asks_for(self, phrase, need) }
+  claim if result.need() returns need { need.count > 0 and need.among < 1 << @people.size }
+  claim every need: Need {
+    if asks_for(self, phrase, need) { result.need() returns _ }
+  }
+
+  Part { line_number, phrase, subject: @subject_of(phrase.key) }
 }
+
+fn Draft.subject_of(self, key: Str) -> Subject {
+  if @find_person(key) is some(person) { return :person(person) }
+  if @first_reading(key) is some(reading) { return :role(reading) }
+
+  :unknown
+}
+
+fn Part.need(self) -> Need {
+  match @subject {
+    :person(person) => need_for(person)
+    :role(reading) => reading.need() else {
+      if reading.amount is :unstated { fail Problem.missing_count(@phrase.text) }
+      fail Problem.wrong_count(@phrase.text, groups.size(reading.role.members))
+    }
+    :unknown => fail Problem.unknown_name(@phrase.text)
+  }
+}
+
+fn need_for(person: Person) -> Need { Need { count: 1, among: groups.only(person) } }
 
 // Refuses a line such as "one of president, treasurer", which would ask for both.
-fn Draft.check_for_choice(self, parts: [Part]) {
-  start = parts.find_where(part => part.amount() is some(:number_of(_))) else return
-  for part in parts[start + 1..] {
-    if @find_person(part.phrase.key) is not none or part.amount() is some(:unstated) {
-      fail Problem.reads_as_choice(parts[start].phrase.text, part.phrase.text)
-    }
-  }
+fn check_for_choice(parts: [Part]) {
+  start = parts.find_where(part => part.has_number_and_of()) else return
+  uncounted = parts[start + 1..].first_where(part => part.is_uncounted()) else return
+  fail Problem.reads_as_choice(parts[start].phrase.text, uncounted.phrase.text)
 }
 
-fn Part.amount(self) -> Amount? { @readings.first()?.amount }
+fn Part.has_number_and_of(self) -> Bool {
+  @subject is :role(reading) and reading.amount is :number_of(_)
+}
 
-// Reads a phrase such as "Sato", "2 of managers" or "all three section heads".
-fn Draft.parse_need(self, phrase: Item) -> Need {
-  claim if succeeds { asks_for(self, phrase, result) }
-  claim if succeeds { result.count > 0 and result.among < 1 << @people.size }
-  claim every need: Need {
-    if asks_for(self, phrase, need) { succeeds }
+fn Part.is_uncounted(self) -> Bool {
+  match @subject {
+    :person(_) => true
+    :role(reading) => reading.amount is :unstated
+    :unknown => false  // It's refused for its name instead.
   }
-
-  if @find_person(phrase.key) is some(person) {
-    return Need { count: 1, among: groups.only(person) }
-  }
-
-  Reading { amount, role, .. } =
-    @find_counted_role(phrase.key) else fail Problem.unknown_name(phrase.text)
-  role_size = groups.size(role)
-  count = amount.count_in(role_size) else {
-    if amount is :unstated { fail Problem.missing_count(phrase.text) }
-    fail Problem.wrong_count(phrase.text, role_size)
-  }
-
-  Need { count, among: role }
 }
 
 fn Draft.check_for_ambiguity(self, part: Part) {
@@ -50,10 +61,10 @@ fn Draft.check_for_ambiguity(self, part: Part) {
 
   // An exact title counts even if the amount doesn't fit that role. A phrase such as "2 floor" can
   // have two, and then the longer one is taken, so long as both were there to choose from.
-  taken = part.readings.first() else return
-  for named in @counted_roles(part.phrase.key) {
-    if not named.is_exact or named.role == taken.role { continue }
-    if not taken.is_exact or not part.readings.has(named) {
+  :role(taken) = part.subject else return
+  for named in @readings_of(part.phrase.key) {
+    if not named.is_exact or named.role.members == taken.role.members { continue }
+    if not taken.is_exact or named.role.line_number > part.line_number {
       fail Problem.takes_lookalike(part.phrase.text, named.title, taken.title)
     }
   }
@@ -62,10 +73,9 @@ fn Draft.check_for_ambiguity(self, part: Part) {
 // All that a phrase could ask for. With both a "director" and "directors", that can be two things.
 fn Draft.possible_needs(self, key: Str) -> Set<Need> {
   var needs = Set<Need>()
-  if @find_person(key) is some(person) { needs.add(Need { count: 1, among: groups.only(person) }) }
-  for reading in @counted_roles(key) {
-    count = reading.amount.count_in(groups.size(reading.role)) else continue
-    needs.add(Need { count, among: reading.role })
+  if @find_person(key) is some(person) { needs.add(need_for(person)) }
+  for reading in @readings_of(key) {
+    if reading.need() is some(need) { needs.add(need) }
   }
 
   needs

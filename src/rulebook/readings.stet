@@ -5,21 +5,26 @@ part of rulebook
 data Reading {
   amount: Amount,
   title: Text,
-  role: Group,
+  role: Role,
   is_exact: Bool,  // Whether the phrase has the title with no "s" added or left off.
 }
 
-fn Draft.find_counted_role(self, key: Str) -> Reading? {
+// Returns none if the amount doesn't fit the role.
+fn Reading.need(self) -> Need? {
+  Need { count: try @amount.count_in(groups.size(@role.members)), among: @role.members }
+}
+
+fn Draft.first_reading(self, key: Str) -> Reading? {
   claim if result is some(found) {
     any _, role in @roles { role == found.role }
   }
 
-  @counted_roles(key).first()
+  @readings_of(key).first()
 }
 
 // Lists the ways to read a phrase as an amount and a role. A role's name may itself begin with a
 // number, so the longest name comes first.
-fn Draft.counted_roles(self, key: Str) -> List<Reading> {
+fn Draft.readings_of(self, key: Str) -> List<Reading> {
   claim every found in result {
     any _, role in @roles { role == found.role }
   }
