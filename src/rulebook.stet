@@ -73,7 +73,7 @@ pub fn parse(input: [u8]) -> Rulebook {
 
   // This waits until the end, since a rule's second meaning may come from a line below it.
   for part in draft.parts {
-    draft.check_for_ambiguity(part) catch problem {
+    draft.check_for_other_meanings(part) catch problem {
       fail RulesError.bad_line(part.line_number, problem)
     }
   }

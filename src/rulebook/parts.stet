@@ -56,27 +56,34 @@ fn Part.is_uncounted(self) -> Bool {
   }
 }
 
-fn Draft.check_for_ambiguity(self, part: Part) {
-  if @possible_needs(part.phrase.key).size > 1 { fail Problem.ambiguous(part.phrase.text) }
-
-  // An exact title counts even if the amount doesn't fit that role. A phrase such as "2 floor" can
-  // have two, and then the longer one is taken, so long as both were there to choose from.
-  :role(taken) = part.subject else return
-  for named in @readings_of(part.phrase.key) {
-    if not named.is_exact or named.role.members == taken.role.members { continue }
-    if not taken.is_exact or named.role.line_number > part.line_number {
-      fail Problem.takes_lookalike(part.phrase.text, named.title, taken.title)
-    }
-  }
+// Compares a part with all that its phrase could mean, now that the whole file has been read.
+fn Draft.check_for_other_meanings(self, part: Part) {
+  readings = @readings_of(part.phrase.key)
+  check_for_ambiguity(part.phrase, @find_person(part.phrase.key), readings)
+  check_for_lookalike(part, readings)
 }
 
-// All that a phrase could ask for. With both a "director" and "directors", that can be two things.
-fn Draft.possible_needs(self, key: Str) -> Set<Need> {
-  var needs = Set<Need>()
-  if @find_person(key) is some(person) { needs.add(need_for(person)) }
-  for reading in @readings_of(key) {
-    if reading.need() is some(need) { needs.add(need) }
-  }
+// Refuses a phrase that could ask for two things, as "one director" can if there are roles called
+// both "director" and "directors".
+fn check_for_ambiguity(phrase: Item, namesake: Person?, readings: [Reading]) {
+  var needs = readings.filter_map(reading => reading.need())
+  if namesake is some(person) { needs.push(need_for(person)) }
+  if needs.any(need => need != needs[0]) { fail Problem.ambiguous(phrase.text) }
+}
 
-  needs
+// Refuses a part that has one role's exact title, but was given another role's people. It makes no
+// difference whether the amount fits the role that's named.
+fn check_for_lookalike(part: Part, readings: [Reading]) {
+  :role(taken) = part.subject else return
+  for other in readings {
+    names_other_people = other.is_exact and other.role.members != taken.role.members
+
+    // "2 floor" has the exact titles of both "2 floor" and "floor". Taking the longer one is fair,
+    // so long as both were there to choose from.
+    lost_to_longer_title = taken.is_exact and other.role.line_number < part.line_number
+
+    if names_other_people and not lost_to_longer_title {
+      fail Problem.takes_lookalike(part.phrase.text, other.title, taken.title)
+    }
+  }
 }
