@@ -78,8 +78,8 @@ pub fn parse(input: [u8]) -> Rulebook {
     }
   }
 
-  if draft.unused_roles.get("approvers") is some(line_number) {
-    fail RulesError.bad_line(line_number, :unused_approvers)
+  if draft.roles.get(approvers_title) is some(role) and not draft.uses_approvers_role {
+    fail RulesError.bad_line(role.line_number, :unused_approvers)
   }
 
   policy = draft.policy()

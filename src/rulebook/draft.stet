@@ -3,6 +3,10 @@ part of rulebook
 
 data Role { line_number: Int, members: Group }
 
+// Any role but this one may go unused. An unused "approvers = ..." is probably a slip for
+// "approvers: ...", which would silently turn off the check on names.
+const approvers_title = "approvers"
+
 // What the lines so far have said. Each role is under its title's key.
 type Draft {
   people: List<Item> = [],
@@ -10,7 +14,7 @@ type Draft {
   roles: Map<Text, Role> = Map(),
   rules: List<Rule> = [],
   parts: List<Part> = [],
-  unused_roles: Map<Text, Int> = Map(),  // Each has the number of the line that defined it.
+  uses_approvers_role: Bool = false,
 }
   // The same name is never two people.
   claim @people.all_distinct(person => person.key)
@@ -95,7 +99,7 @@ fn Draft.add_role(edit self, line_number: Int, title: Item, members: Items) {
 
     proof joining_adds_no_stranger(role, added, @people.size)
     role |= added
-    @unused_roles.swap_remove(member.key)
+    if member.key == approvers_title and @roles.has(member.key) { @uses_approvers_role = true }
   }
 
   if @roles.has(title.key) or @find_person(title.key) is not none {
@@ -103,7 +107,6 @@ fn Draft.add_role(edit self, line_number: Int, title: Item, members: Items) {
   }
 
   @roles[title.key] = Role { line_number, members: role }
-  @unused_roles[title.key] = line_number
   if @person_mistaken_for(role) is some(name) {
     if @is_declared { fail Problem.declared_like_role(name) }
     fail Problem.used_too_early(name)
@@ -162,8 +165,8 @@ fn Draft.add_rule(edit self, line_number: Int, phrases: Items) {
   check_for_choice(parts)
   quorum = Quorum.of(parts.map(part => part.need())) else fail Problem.too_few_people
   @rules.push(Rule { line_number, quorum })
-  for part in parts {
-    if part.subject is :role(reading) { @unused_roles.swap_remove(reading.title) }
+  if parts.any(part => part.subject is :role(reading) and reading.title == approvers_title) {
+    @uses_approvers_role = true
   }
 
   @parts.append(parts)
