@@ -1,24 +1,20 @@
 // These tests run the real main on a simulated machine.
 import random
-import server/scenarios { CommandResult, run_command, start_command }
+import server/scenarios { start_command }
+import ./command { exact, expect_answer, impossible, refusal }
 import ./groups
 import ./offices { Office }
 import ./samples
 
-const purchases = """
-  directors = 佐藤, Suzuki
-  managers = Tanaka, Ito, Kato
-  auditor = Mori
-  approve: two directors
-  approve: one director and two managers
-  approve: all directors and Mori
-  """
-
-fn with_tool(scene: fn()) {
-  scenarios.run(main, autostart: false, files: [("purchases", purchases)], scene)
-}
-
 test "prints points, and points out who is interchangeable and who never matters" with scenarios {
+  rules = """
+    directors = 佐藤, Suzuki
+    managers = Tanaka, Ito, Kato
+    auditor = Mori
+    approve: two directors
+    approve: one director and two managers
+    approve: all directors and Mori
+    """
   expected = """
     Interchangeable approvers:
       佐藤, Suzuki
@@ -39,10 +35,8 @@ test "prints points, and points out who is interchangeable and who never matters
       Needed to pass       4
 
     """
-  with_tool(() => {
-    expect run_command("purchases") == CommandResult { stdout: expected }
-    expect run_command("-", input: purchases) == CommandResult { stdout: expected }
-  })
+  expect_answer("", rules, exact(expected))
+  expect command.run("-", rules) == exact(expected)
 }
 
 test "the table lists the declared approvers, in their order" with scenarios {
@@ -70,9 +64,7 @@ test "the table lists the declared approvers, in their order" with scenarios {
       Needed to pass       4
 
     """
-  with_tool(() => {
-    expect run_command("", input: rules) == CommandResult { stdout: expected }
-  })
+  expect_answer("", rules, exact(expected))
 }
 
 test "the example in SPEC.md has no points, and splits into two tests" with scenarios {
@@ -114,9 +106,7 @@ test "the example in SPEC.md has no points, and splits into two tests" with scen
       Needed to pass       4       3
 
     """
-  with_tool(() => {
-    expect run_command("", input: rules) == CommandResult { exit_code: 1, stdout: expected }
-  })
+  expect_answer("", rules, impossible(expected))
 }
 
 test "a split takes three tests where the first search finds four" with scenarios {
@@ -161,9 +151,7 @@ test "a split takes three tests where the first search finds four" with scenario
       Needed to pass       2       2       2
 
     """
-  with_tool(() => {
-    expect run_command("", input: rules) == CommandResult { exit_code: 1, stdout: expected }
-  })
+  expect_answer("", rules, impossible(expected))
 }
 
 test "the advice says how the tests are joined" with scenarios {
@@ -175,9 +163,7 @@ test "the advice says how the tests are joined" with scenarios {
       "3 tests,\nand approve a proposal that passes ANY ONE",
     ),
   )
-  with_tool(() => {
-    expect run_command("", input: "x = A, B\ny = C, D\nz = E, F\n{rules}").stdout.contains(advice)
-  })
+  expect command.run("", "x = A, B\ny = C, D\nz = E, F\n{rules}").stdout.contains(advice)
 }
 
 test "bad input exits with 2, and gives no answer" with scenarios {
@@ -190,10 +176,7 @@ test "bad input exits with 2, and gives no answer" with scenarios {
       `line 3: "B" names no person or role from the lines above`,
     ),
   )
-  with_tool(() => {
-    expect run_command(arguments, input: input)
-      == CommandResult { exit_code: 2, stderr: "approval-points: {message}\n" }
-  })
+  expect command.run(arguments, input) == refusal(message)
 }
 
 test "a slip in a role's list gets no points" with scenarios {
@@ -212,25 +195,20 @@ test "a slip in a role's list gets no points" with scenarios {
       "deputy",
     ),
   )
-  with_tool(() => {
-    run = run_command("", input: rules)
-    expect run.exit_code == 2 and run.stdout == ""
-    expect run.stderr.starts_with("approval-points: line {line}: \"{name}\" ")
-    expect run.stderr.contains(`"approvers:" line`)
-  })
+  run = command.run("", rules)
+  expect run.exit_code == 2 and run.stdout == ""
+  expect run.stderr.starts_with("approval-points: line {line}: \"{name}\" ")
+  expect run.stderr.contains(`"approvers:" line`)
 }
 
 test "a # in a name doesn't cut the line short" with scenarios {
   message = `line 1: to begin a comment, put a space on each side of "#", which no name can hold`
-  with_tool(() => {
-    expect run_command("", input: "clerks = Clerk #1, Clerk #2\napprove: all clerks\n")
-      == CommandResult { exit_code: 2, stderr: "approval-points: {message}\n" }
-  })
+  expect_answer("", "clerks = Clerk #1, Clerk #2\napprove: all clerks\n", refusal(message))
 }
 
 test "a reader that goes away ends the tool with 141" with scenarios {
-  with_tool(() => {
-    process = start_command("purchases")
+  command.with_machine("staff = A, B\napprove: all staff", () => {
+    process = start_command("rules.txt")
     process.close_output()
     expect process.wait_for_exit(1m) == 141
   })
@@ -240,14 +218,14 @@ test "the answer for a drawn rules file agrees with what the file means" (seed: 
     with scenarios {
   set_time_limit(120s)
   var rng = random.new(seed)
-  with_tool(() => for _ in 0..5 { _ = check_answer(offices.draw(edit rng)) })
+  for _ in 0..5 { _ = check_answer(offices.draw(edit rng)) }
 }
 
 test "drawn files reach each kind of answer, and the limit of ten people" with scenarios {
   set_time_limit(120s)
   var rng = random.new(1), kinds = Set<Text>()
   drawn = List.filled_by(500, _ => offices.draw(edit rng))
-  with_tool(() => for office in drawn { kinds.add(check_answer(office)) })
+  for office in drawn { kinds.add(check_answer(office)) }
   expect kinds == Set.of(["refused", "points", "EITHER", "BOTH", "ANY ONE of them", "ALL of them"])
   for is_declared in [false, true] {
     expect drawn.any(office => office.names.size == 10 and office.is_declared == is_declared)
@@ -265,12 +243,12 @@ test "longer evidence is printed when no two groups are enough" with scenarios {
   }
 
   expect not has_trade_between_two(office.verdicts())
-  with_tool(() => { expect check_answer(office) != "points" })
+  expect check_answer(office) != "points"
 }
 
 // Returns the kind of answer that was printed.
 fn check_answer(office: Office) -> Text {
-  run = run_command("", input: office.text)
+  run = command.run("", office.text)
   if office.impossible_line is some(line) {
     expect run.exit_code == 2 and run.stdout == ""
     expect run.stderr.starts_with("approval-points: line {line}: no group can meet this rule")

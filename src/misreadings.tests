@@ -1,16 +1,6 @@
 // Lines that would get points for rules that their writer didn't mean, through the real main.
-import server/scenarios { CommandResult, run_command }
-import ./main
-
-fn expect_answer(rules: Str, answer: CommandResult) {
-  scenarios.run(main.main, autostart: false, () => {
-    expect run_command("", input: rules) == answer
-  })
-}
-
-fn refusal(line: Int, message: Str) -> CommandResult {
-  CommandResult { exit_code: 2, stderr: "approval-points: line {line}: {message}\n" }
-}
+import server/scenarios
+import ./command { exact, expect_answer, refusal }
 
 test "a look-alike role doesn't approve in place of a later one" with scenarios {
   (rules, line, part) = each(
@@ -27,7 +17,7 @@ test "a look-alike role doesn't approve in place of a later one" with scenarios 
   )
   message = "\"{part}\" names the role \"managers\" but would be read as \"manager\", "
     + "so rename one of them, and define each above the lines that use it"
-  expect_answer(rules, refusal(line, message))
+  expect_answer("", rules, refusal("line {line}: {message}"))
 }
 
 test "a title that holds \"and\" doesn't become two people" with scenarios {
@@ -37,7 +27,7 @@ test "a title that holds \"and\" doesn't become two people" with scenarios {
     approve: two heads
     """
   message = `instead of "and", use a comma between people, or "&" within a name`
-  expect_answer(rules, refusal(1, message))
+  expect_answer("", rules, refusal("line 1: {message}"))
 }
 
 test "\"one of\" before a list doesn't ask for everyone" with scenarios {
@@ -49,15 +39,16 @@ test "\"one of\" before a list doesn't ask for everyone" with scenarios {
     """
   message = `"treasurer" has no count after "one of president", `
     + "so define a role for the list, or put the uncounted parts first"
-  expect_answer(rules, refusal(4, message))
+  expect_answer("", rules, refusal("line 4: {message}"))
 }
 
 test "\"approvers =\" doesn't turn off the check on names" with scenarios {
   message = `no later line uses the role "approvers", `
     + `so to declare everyone, write "approvers:" above every role and rule`
   expect_answer(
+    "",
     "approvers = Sato, Ito, Abe\nbuyers = Sato, Itou\napprove: all buyers\n",
-    refusal(1, message),
+    refusal("line 1: {message}"),
   )
 }
 
@@ -81,5 +72,5 @@ test "lines that are only close to those mistakes get their points" with scenari
       Needed to pass               4
 
     """
-  expect_answer(rules, CommandResult { stdout: expected })
+  expect_answer("", rules, exact(expected))
 }

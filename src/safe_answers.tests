@@ -1,14 +1,6 @@
 // The answers to --safe, from the real main on a simulated machine.
-import server/scenarios { CommandResult, run_command }
-import ./main
-
-fn expect_safe_answer(rules: Str, expected: Str) {
-  scenarios.run(main.main, autostart: false, files: [("rules.txt", rules)], () => {
-    answer = CommandResult { exit_code: 1, stdout: expected }
-    expect run_command("--safe rules.txt") == answer
-    expect run_command("--safe", input: rules) == answer
-  })
-}
+import server/scenarios
+import ./command { exact, expect_answer, impossible, refusal }
 
 test "safe points take the place of the split" with scenarios {
   rules = """
@@ -62,7 +54,7 @@ test "safe points take the place of the split" with scenarios {
       Abe, Ono, Ueda (line 9): add Sato, Tanaka
 
     """
-  expect_safe_answer(rules, expected)
+  expect_answer("--safe", rules, impossible(expected))
 }
 
 test "the first line is favored, and lines are numbered as in the file" with scenarios {
@@ -118,7 +110,7 @@ test "the first line is favored, and lines are numbered as in the file" with sce
       Sato, Tanaka, Ito (line 10, and 2 like it): add Abe, Ono
 
     """
-  expect_safe_answer(rules, expected)
+  expect_answer("--safe", rules, impossible(expected))
 }
 
 test "a line that no safe points can serve gives way to a later one" with scenarios {
@@ -167,7 +159,7 @@ test "a line that no safe points can serve gives way to a later one" with scenar
       Sato, Tanaka, Ito (line 4, and 5 like it): add Abe, Ono, Ueda
 
     """
-  expect_safe_answer(rules, expected)
+  expect_answer("--safe", rules, impossible(expected))
 }
 
 test "safe points may leave no line working as written" with scenarios {
@@ -211,7 +203,7 @@ test "safe points may leave no line working as written" with scenarios {
       伊藤, 佐藤, 田中 (line 4, and 5 like it): add 鈴木
 
     """
-  expect_safe_answer(rules, expected)
+  expect_answer("--safe", rules, impossible(expected))
 }
 
 test "someone who loses their say is pointed out" with scenarios {
@@ -256,7 +248,7 @@ test "someone who loses their say is pointed out" with scenarios {
       Suzuki
 
     """
-  expect_safe_answer(rules, expected)
+  expect_answer("--safe", rules, impossible(expected))
 }
 
 test "safe points for ten people can serve several lines" with scenarios {
@@ -310,7 +302,7 @@ test "safe points for ten people can serve several lines" with scenarios {
       Ito, Kato, Ono, Ueda, Endo (line 6, and 8 like it): add Sato, Suzuki
 
     """
-  expect_safe_answer(rules, expected)
+  expect_answer("--safe", rules, impossible(expected))
 }
 
 test "--safe changes nothing where exact points exist" with scenarios {
@@ -336,16 +328,11 @@ test "--safe changes nothing where exact points exist" with scenarios {
       Needed to pass       4
 
     """
-  scenarios.run(main.main, autostart: false, () => {
-    expect run_command(each("--safe", ""), input: rules) == CommandResult { stdout: expected }
-  })
+  expect_answer(each("--safe", ""), rules, exact(expected))
 }
 
 test "--safe changes nothing for bad input" with scenarios {
   rules = "managers = Tanaka, Ito\napprove: one director and two managers\n"
   message = `line 2: "one director" names no person or role from the lines above`
-  scenarios.run(main.main, autostart: false, () => {
-    expect run_command(each("--safe", ""), input: rules)
-      == CommandResult { exit_code: 2, stderr: "approval-points: {message}\n" }
-  })
+  expect_answer(each("--safe", ""), rules, refusal(message))
 }

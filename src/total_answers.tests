@@ -1,6 +1,6 @@
 // The answers to --total, from the real main on a simulated machine.
-import server/scenarios { CommandResult, run_command }
-import ./main
+import server/scenarios
+import ./command { exact, expect_answer, impossible, refusal }
 
 const purchases = """
   approvers: Sato, Suzuki, Tanaka, Ito, Kato
@@ -22,13 +22,6 @@ const ringi = """
   approve: all three section heads
   """
 
-fn expect_answer(options: Str, rules: Str, answer: CommandResult) {
-  scenarios.run(main.main, autostart: false, files: [("rules.txt", rules)], () => {
-    expect run_command("{options} rules.txt") == answer
-    expect run_command(options, input: rules) == answer
-  })
-}
-
 test "points are given out of the total" with scenarios {
   expected = """
     Interchangeable approvers:
@@ -46,7 +39,7 @@ test "points are given out of the total" with scenarios {
       Needed to pass     100
 
     """
-  expect_answer("--total 100", purchases, CommandResult { stdout: expected })
+  expect_answer("--total 100", purchases, exact(expected))
 }
 
 test "points are rounded up, and zero stays zero" with scenarios {
@@ -73,7 +66,7 @@ test "points are rounded up, and zero stays zero" with scenarios {
       Needed to pass     100
 
     """
-  expect_answer("--total 100", rules, CommandResult { stdout: expected })
+  expect_answer("--total 100", rules, exact(expected))
 }
 
 test "each test of a split is converted from its own total" with scenarios {
@@ -112,7 +105,7 @@ test "each test of a split is converted from its own total" with scenarios {
       Needed to pass     100     100
 
     """
-  expect_answer("--total 100", ringi, CommandResult { exit_code: 1, stdout: expected })
+  expect_answer("--total 100", ringi, impossible(expected))
 }
 
 test "safe points are converted too" with scenarios {
@@ -156,7 +149,7 @@ test "safe points are converted too" with scenarios {
       Abe, Ono, Ueda (line 9): add Sato, Tanaka
 
     """
-  expect_answer("--safe --total 100", ringi, CommandResult { exit_code: 1, stdout: expected })
+  expect_answer("--safe --total 100", ringi, impossible(expected))
 }
 
 test "rounding that changes no verdict is kept, even for a small total" with scenarios {
@@ -183,7 +176,7 @@ test "rounding that changes no verdict is kept, even for a small total" with sce
       Needed to pass      10
 
     """
-  expect_answer("--total 10", rules, CommandResult { stdout: expected })
+  expect_answer("--total 10", rules, exact(expected))
 }
 
 test "the total can be as high as 10000" with scenarios {
@@ -207,32 +200,26 @@ test "the total can be as high as 10000" with scenarios {
       Needed to pass   10000
 
     """
-  expect_answer("--total 10000", rules, CommandResult { stdout: expected })
+  expect_answer("--total 10000", rules, exact(expected))
 }
 
 test "a total that isn't a whole number from 1 to 10000 is bad input" with scenarios {
   total = each("0", "10001", "ten", "-1", "2.5", "99999999999999999999", "")
-  scenarios.run(main.main, autostart: false, () => {
-    answer = run_command("--total {total}", input: purchases)
-    expect answer.exit_code == 2 and answer.stdout == ""
-    expect answer.stderr.lines()[0].contains("--total")
-  })
+  answer = command.run("--total {total}", purchases)
+  expect answer.exit_code == 2 and answer.stdout == ""
+  expect answer.stderr.lines()[0].contains("--total")
 }
 
-fn refusal(total: Int, group: Str) -> CommandResult {
-  reason = "rounding up would pass a group that the rules refuse: {group}"
-  CommandResult {
-    exit_code: 2,
-    stderr: "approval-points: --total {total} can't be used, since {reason}\n",
-  }
+fn unusable(total: Int, group: Str) -> Text {
+  "--total {total} can't be used, since rounding up would pass a group that the rules refuse: {group}"
 }
 
 test "a total that's too small for exact points is refused" with scenarios {
-  expect_answer("--total 1", purchases, refusal(1, "Sato"))
+  expect_answer("--total 1", purchases, refusal(unusable(1, "Sato")))
 }
 
 test "a total that's too small for a split or for safe points is refused" with scenarios {
-  expect_answer(each("--total 2", "--safe --total 2"), ringi, refusal(2, "Sato, Tanaka"))
+  expect_answer(each("--total 2", "--safe --total 2"), ringi, refusal(unusable(2, "Sato, Tanaka")))
 }
 
 // Rounding 6 and 1 out of 19 gives 32 and 6, so two directors and six managers would pass.
@@ -262,9 +249,7 @@ test "other points are given where rounding would pass a refused group" with sce
       Needed to pass     100
 
     """
-  expect_answer(each("--total 100", "--safe --total 100"), rules, CommandResult {
-    stdout: expected,
-  })
+  expect_answer(each("--total 100", "--safe --total 100"), rules, exact(expected))
 }
 
 const audited = """
@@ -320,8 +305,7 @@ test "safe points are fitted to a total that the best ones don't fit" with scena
       Sato, Tanaka, Ito (line 5, and 29 like it): add Mori, Endo
 
     """
-  answer = CommandResult { exit_code: 1, stdout: audited_evidence + ending }
-  expect_answer("--safe --total 100", audited, answer)
+  expect_answer("--safe --total 100", audited, impossible(audited_evidence + ending))
 }
 
 test "a small total can cost every line, and someone's say" with scenarios {
@@ -351,14 +335,13 @@ test "a small total can cost every line, and someone's say" with scenarios {
       Mori, Endo
 
     """
-  answer = CommandResult { exit_code: 1, stdout: audited_evidence + ending }
-  expect_answer("--safe --total 10", audited, answer)
+  expect_answer("--safe --total 10", audited, impossible(audited_evidence + ending))
 }
 
 test "a total is refused if no safe points out of it pass any group" with scenarios {
-  expect_answer("--safe --total 3", audited, refusal(3, "Sato, Mori"))
+  expect_answer("--safe --total 3", audited, refusal(unusable(3, "Sato, Mori")))
 }
 
 test "--safe doesn't stand in for exact points that don't fit the total" with scenarios {
-  expect_answer("--safe --total 2", purchases, refusal(2, "Sato, Tanaka"))
+  expect_answer("--safe --total 2", purchases, refusal(unusable(2, "Sato, Tanaka")))
 }
