@@ -2,6 +2,7 @@
 import random
 import server/scenarios { start_command }
 import ./command { exact, expect_answer, impossible, refusal }
+import ./examples { purchases, ringi_classes, ringi_evidence }
 import ./groups
 import ./offices { Office }
 import ./samples
@@ -75,24 +76,7 @@ test "the example in SPEC.md has no points, and splits into two tests" with scen
     approve: one director and two managers
     approve: all three section heads
     """
-  expected = """
-    Interchangeable approvers:
-      Tanaka, Ito, Kato
-      Abe, Ono, Ueda
-
-    No points can match these rules.
-
-    Each of these groups is approved:
-      Sato, Tanaka, Ito
-      Abe, Ono, Ueda
-
-    They can trade members to form these groups, which all fail:
-      Tanaka, Ito, Abe
-      Sato, Ono, Ueda
-
-    Trading doesn't change their combined points, so with any points, at least one
-    of the new groups would pass.
-
+  ending = """
     Split the rules into two tests, and approve a proposal that passes EITHER.
 
       Approver        Test 1  Test 2
@@ -106,7 +90,7 @@ test "the example in SPEC.md has no points, and splits into two tests" with scen
       Needed to pass       4       3
 
     """
-  expect_answer("", rules, impossible(expected))
+  expect_answer("", rules, impossible(ringi_classes + ringi_evidence + ending))
 }
 
 test "a split takes three tests where the first search finds four" with scenarios {
@@ -207,7 +191,7 @@ test "a # in a name doesn't cut the line short" with scenarios {
 }
 
 test "a reader that goes away ends the tool with 141" with scenarios {
-  command.with_machine("staff = A, B\napprove: all staff", () => {
+  command.with_machine(purchases, () => {
     process = start_command("rules.txt")
     process.close_output()
     expect process.wait_for_exit(1m) == 141

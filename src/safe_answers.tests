@@ -1,40 +1,10 @@
 // The answers to --safe, from the real main on a simulated machine.
 import server/scenarios
 import ./command { exact, expect_answer, impossible, refusal }
+import ./examples { purchases, purchases_answer, ringi, ringi_opening }
 
 test "safe points take the place of the split" with scenarios {
-  rules = """
-    approvers: Sato, Tanaka, Ito, Kato, Abe, Ono, Ueda, Mori
-
-    director = Sato
-    managers = Tanaka, Ito, Kato
-    section heads = Abe, Ono, Ueda
-    auditor = Mori
-
-    approve: one director and two managers
-    approve: all three section heads
-    """
-  expected = """
-    Interchangeable approvers:
-      Tanaka, Ito, Kato
-      Abe, Ono, Ueda
-
-    Consent never matters, so zero points:
-      Mori
-
-    No points can match these rules.
-
-    Each of these groups is approved:
-      Sato, Tanaka, Ito
-      Abe, Ono, Ueda
-
-    They can trade members to form these groups, which all fail:
-      Tanaka, Ito, Abe
-      Sato, Ono, Ueda
-
-    Trading doesn't change their combined points, so with any points, at least one
-    of the new groups would pass.
-
+  ending = """
     These safe points pass 72 of the 88 approved groups, and no refused group.
 
       Approver        Points
@@ -54,7 +24,7 @@ test "safe points take the place of the split" with scenarios {
       Abe, Ono, Ueda (line 9): add Sato, Tanaka
 
     """
-  expect_answer("--safe", rules, impossible(expected))
+  expect_answer("--safe", ringi, impossible(ringi_opening + ending))
 }
 
 test "the first line is favored, and lines are numbered as in the file" with scenarios {
@@ -70,27 +40,7 @@ test "the first line is favored, and lines are numbered as in the file" with sce
     approve: all three section heads
     approve: one director and two managers
     """
-  expected = """
-    Interchangeable approvers:
-      Tanaka, Ito, Kato
-      Abe, Ono, Ueda
-
-    Consent never matters, so zero points:
-      Mori
-
-    No points can match these rules.
-
-    Each of these groups is approved:
-      Sato, Tanaka, Ito
-      Abe, Ono, Ueda
-
-    They can trade members to form these groups, which all fail:
-      Tanaka, Ito, Abe
-      Sato, Ono, Ueda
-
-    Trading doesn't change their combined points, so with any points, at least one
-    of the new groups would pass.
-
+  ending = """
     These safe points pass 56 of the 88 approved groups, and no refused group.
 
       Approver        Points
@@ -110,7 +60,7 @@ test "the first line is favored, and lines are numbered as in the file" with sce
       Sato, Tanaka, Ito (line 10, and 2 like it): add Abe, Ono
 
     """
-  expect_answer("--safe", rules, impossible(expected))
+  expect_answer("--safe", rules, impossible(ringi_opening + ending))
 }
 
 test "a line that no safe points can serve gives way to a later one" with scenarios {
@@ -306,29 +256,13 @@ test "safe points for ten people can serve several lines" with scenarios {
 }
 
 test "--safe changes nothing where exact points exist" with scenarios {
-  rules = """
+  by_name = """
     directors = Sato, Suzuki
     managers = Tanaka, Ito, Kato
     approve: one director and two managers
     approve: Sato and Suzuki
     """
-  expected = """
-    Interchangeable approvers:
-      Sato, Suzuki
-      Tanaka, Ito, Kato
-
-    These points approve exactly the same groups as the rules.
-
-      Approver        Points
-      Sato                 2
-      Suzuki               2
-      Tanaka               1
-      Ito                  1
-      Kato                 1
-      Needed to pass       4
-
-    """
-  expect_answer(each("--safe", ""), rules, exact(expected))
+  expect_answer(each("--safe", ""), each(purchases, by_name), exact(purchases_answer))
 }
 
 test "--safe changes nothing for bad input" with scenarios {

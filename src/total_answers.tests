@@ -1,28 +1,16 @@
 // The answers to --total, from the real main on a simulated machine.
 import server/scenarios
 import ./command { exact, expect_answer, impossible, refusal }
-
-const purchases = """
-  approvers: Sato, Suzuki, Tanaka, Ito, Kato
-  directors = Sato, Suzuki
-  managers = Tanaka, Ito, Kato
-  approve: one director and two managers
-  approve: Sato and Suzuki
-  """
-
-const ringi = """
-  approvers: Sato, Tanaka, Ito, Kato, Abe, Ono, Ueda, Mori
-
-  director = Sato
-  managers = Tanaka, Ito, Kato
-  section heads = Abe, Ono, Ueda
-  auditor = Mori
-
-  approve: one director and two managers
-  approve: all three section heads
-  """
+import ./examples { purchases, ringi, ringi_opening }
 
 test "points are given out of the total" with scenarios {
+  declared = """
+    approvers: Sato, Suzuki, Tanaka, Ito, Kato
+    directors = Sato, Suzuki
+    managers = Tanaka, Ito, Kato
+    approve: one director and two managers
+    approve: Sato and Suzuki
+    """
   expected = """
     Interchangeable approvers:
       Sato, Suzuki
@@ -39,7 +27,7 @@ test "points are given out of the total" with scenarios {
       Needed to pass     100
 
     """
-  expect_answer("--total 100", purchases, exact(expected))
+  expect_answer("--total 100", each(purchases, declared), exact(expected))
 }
 
 test "points are rounded up, and zero stays zero" with scenarios {
@@ -70,27 +58,7 @@ test "points are rounded up, and zero stays zero" with scenarios {
 }
 
 test "each test of a split is converted from its own total" with scenarios {
-  expected = """
-    Interchangeable approvers:
-      Tanaka, Ito, Kato
-      Abe, Ono, Ueda
-
-    Consent never matters, so zero points:
-      Mori
-
-    No points can match these rules.
-
-    Each of these groups is approved:
-      Sato, Tanaka, Ito
-      Abe, Ono, Ueda
-
-    They can trade members to form these groups, which all fail:
-      Tanaka, Ito, Abe
-      Sato, Ono, Ueda
-
-    Trading doesn't change their combined points, so with any points, at least one
-    of the new groups would pass.
-
+  ending = """
     Split the rules into two tests, and approve a proposal that passes EITHER.
 
       Approver        Test 1  Test 2
@@ -105,31 +73,11 @@ test "each test of a split is converted from its own total" with scenarios {
       Needed to pass     100     100
 
     """
-  expect_answer("--total 100", ringi, impossible(expected))
+  expect_answer("--total 100", ringi, impossible(ringi_opening + ending))
 }
 
 test "safe points are converted too" with scenarios {
-  expected = """
-    Interchangeable approvers:
-      Tanaka, Ito, Kato
-      Abe, Ono, Ueda
-
-    Consent never matters, so zero points:
-      Mori
-
-    No points can match these rules.
-
-    Each of these groups is approved:
-      Sato, Tanaka, Ito
-      Abe, Ono, Ueda
-
-    They can trade members to form these groups, which all fail:
-      Tanaka, Ito, Abe
-      Sato, Ono, Ueda
-
-    Trading doesn't change their combined points, so with any points, at least one
-    of the new groups would pass.
-
+  ending = """
     These safe points pass 72 of the 88 approved groups, and no refused group.
 
       Approver        Points
@@ -149,7 +97,7 @@ test "safe points are converted too" with scenarios {
       Abe, Ono, Ueda (line 9): add Sato, Tanaka
 
     """
-  expect_answer("--safe --total 100", ringi, impossible(expected))
+  expect_answer("--safe --total 100", ringi, impossible(ringi_opening + ending))
 }
 
 test "rounding that changes no verdict is kept, even for a small total" with scenarios {
