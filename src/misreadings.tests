@@ -2,24 +2,6 @@
 import server/scenarios
 import ./command { exact, expect_answer, refusal }
 
-test "a look-alike role doesn't approve in place of a later one" with scenarios {
-  (rules, line, part) = each(
-    (
-      "approvers: Sato, Tanaka, Ito, Kato\nmanager = Sato\napprove: managers\nmanagers = Tanaka, Ito, Kato\n",
-      3,
-      "managers",
-    ),
-    (
-      "manager = Tanaka, Ito, Kato\napprove: all three managers\nmanagers = Abe, Ono\n",
-      2,
-      "all three managers",
-    ),
-  )
-  message = "\"{part}\" names the role \"managers\" but would be read as \"manager\", "
-    + "so rename one of them, and define each above the lines that use it"
-  expect_answer("", rules, refusal("line {line}: {message}"))
-}
-
 test "a title that holds \"and\" doesn't become two people" with scenarios {
   rules = """
     approvers: Sales and Marketing Head, Finance Head, Legal Head

@@ -1,25 +1,6 @@
 import random
 import ./offices
-
-const staff = "directors = A, B\nmanagers = C, D, E\n"
-
-// Lists the smallest approving groups, each as its members' names run together.
-fn approvers(text: Str) -> Text {
-  book = parse(text)
-  teams = book.policy.minimal_approved().map(group => {
-    groups.members(group).map(person => book.names[person]).join("")
-  })
-
-  teams.join(" ")
-}
-
-// Returns the message for a line that follows the two lines of staff.
-fn complaint(line: [u8]) -> Text { complaint_about(concat([staff, line])) }
-
-fn complaint_about(file: [u8]) -> Text {
-  _ = parse(file) catch e { return e.message() }
-  "accepted"
-}
+import ./rulebook/outcomes { approvers, complaint, complaint_about, staff }
 
 test "a rule counts people in roles, or names them" {
   expect approvers("{staff}approve: one director and two managers") == "ACD BCD ACE BCE ADE BDE"
@@ -272,33 +253,6 @@ test "each kind of slip says how to mend it" {
   )
   expect complaint("x = Van Dyke, {slip}")
     == "line 3: \"{slip}\" {advice}, or declare everyone in an \"approvers:\" line if the name is right"
-}
-
-test "a part that could mean two things is refused" {
-  (text, part) = each(
-    ("director = A\ndirectors = B, C\napprove: one director", "one director"),
-    ("manager = A\n\napprove: all managers\nmanagers = B, C", "all managers"),
-    ("section heads = A, B\n1 section head = C\napprove: 1 section head", "1 section head"),
-    ("approvers: one manager, A\nmanagers = one manager, A\napprove: one manager", "one manager"),
-  )
-  _ = parse(text) catch e {
-    expect e.message()
-      == "line 3: \"{part}\" could mean more than one role or person, so rename one of them"
-    return
-  }
-
-  panic("it was accepted")
-}
-
-test "an exact title isn't passed over for a look-alike, even if both are above the line" {
-  rules = "of head = A, B\nheads = C\napprove: 2 of heads"
-  expect parse(rules) fails :bad_line(3, :takes_lookalike("2 of heads", "heads", "of head"))
-}
-
-test "a look-alike does no harm if it has the same people, or isn't the one that's named" {
-  expect approvers("manager = A, B\napprove: all managers\nmanagers = B, A") == "AB"
-  expect approvers("manager = A\napprove: manager\nmanagers = B, C") == "A"
-  expect approvers("floor = A\n2 floor = B\napprove: 2 floor") == "B"
 }
 
 test "a role's own member may go by its title" {

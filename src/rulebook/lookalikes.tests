@@ -1,7 +1,55 @@
-// Tries roles and people whose names resemble each other. It writes out every way to spell every
-// part of a rule, so it knows all that a part could mean without having to read one.
-import ./groups { Group }
-import ./rulebook
+// Parts of a rule that could refer to more than one role or person.
+import server/scenarios
+import ../command { expect_answer, refusal }
+import ../groups { Group }
+import ../rulebook
+import ./outcomes { approvers, complaint_about }
+
+test "a part that could mean two things is refused" {
+  (text, part) = each(
+    ("director = A\ndirectors = B, C\napprove: one director", "one director"),
+    ("manager = A\n\napprove: all managers\nmanagers = B, C", "all managers"),
+    ("section heads = A, B\n1 section head = C\napprove: 1 section head", "1 section head"),
+    ("approvers: one manager, A\nmanagers = one manager, A\napprove: one manager", "one manager"),
+  )
+  expect complaint_about(text)
+    == "line 3: \"{part}\" could mean more than one role or person, so rename one of them"
+}
+
+test "a look-alike role doesn't approve in place of a later one" with scenarios {
+  (rules, line, part) = each(
+    (
+      "approvers: Sato, Tanaka, Ito, Kato\nmanager = Sato\napprove: managers\nmanagers = Tanaka, Ito, Kato\n",
+      3,
+      "managers",
+    ),
+    (
+      "manager = Tanaka, Ito, Kato\napprove: all three managers\nmanagers = Abe, Ono\n",
+      2,
+      "all three managers",
+    ),
+  )
+  message = "\"{part}\" names the role \"managers\" but would be read as \"manager\", "
+    + "so rename one of them, and define each above the lines that use it"
+  expect_answer("", rules, refusal("line {line}: {message}"))
+}
+
+test "an exact title isn't passed over for a look-alike, even if both are above the line" {
+  rules = "of head = A, B\nheads = C\napprove: 2 of heads"
+  expect rulebook.parse(rules) fails :bad_line(
+    3,
+    :takes_lookalike("2 of heads", "heads", "of head"),
+  )
+}
+
+test "a look-alike does no harm if it has the same people, or isn't the one that's named" {
+  expect approvers("manager = A, B\napprove: all managers\nmanagers = B, A") == "AB"
+  expect approvers("manager = A\napprove: manager\nmanagers = B, C") == "A"
+  expect approvers("floor = A\n2 floor = B\napprove: 2 floor") == "B"
+}
+
+// The tests below write out every way to spell every part of a rule, so they know all that a part
+// could mean without having to read one.
 
 data Role { title: Text, members: List<Text>, group: Group }
 data Meaning { count: Int, among: Group }
