@@ -163,33 +163,6 @@ test "bad input exits with 2, and gives no answer" with scenarios {
   expect command.run(arguments, input) == refusal(message)
 }
 
-test "a slip in a role's list gets no points" with scenarios {
-  (rules, line, name) = each(
-    ("部長 = 佐藤 一郎\n課長 = 佐藤一郎, 田中\napprove: 部長 and one 課長\n", 2, "佐藤一郎"),
-    (
-      "director = Sato\nmanagers = Tanaka, Ito\nseniors = the director, managers\napprove: two seniors\n",
-      3,
-      "the director",
-    ),
-    ("seniors = Sato, two managers\napprove: all seniors\n", 1, "two managers"),
-    ("部長 = 佐藤\n課長 = 田中・伊藤・加藤\napprove: 部長 and all 課長\n", 2, "田中・伊藤・加藤"),
-    (
-      "approvers: Sato, Abe, Ono\ndeputies = Abe, Ono\nseniors = Sato, deputy\napprove: two seniors\n",
-      3,
-      "deputy",
-    ),
-  )
-  run = command.run("", rules)
-  expect run.exit_code == 2 and run.stdout == ""
-  expect run.stderr.starts_with("approval-points: line {line}: \"{name}\" ")
-  expect run.stderr.contains(`"approvers:" line`)
-}
-
-test "a # in a name doesn't cut the line short" with scenarios {
-  message = `line 1: to begin a comment, put a space on each side of "#", which no name can hold`
-  expect_answer("", "clerks = Clerk #1, Clerk #2\napprove: all clerks\n", refusal(message))
-}
-
 test "a reader that goes away ends the tool with 141" with scenarios {
   command.with_machine(purchases, () => {
     process = start_command("rules.txt")

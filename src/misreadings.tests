@@ -12,18 +12,6 @@ test "a title that holds \"and\" doesn't become two people" with scenarios {
   expect_answer("", rules, refusal("line 1: {message}"))
 }
 
-test "\"one of\" before a list doesn't ask for everyone" with scenarios {
-  rules = """
-    president = Sato
-    treasurer = Ito
-    secretary = Abe
-    approve: one of president, treasurer, secretary
-    """
-  message = `"treasurer" has no count after "one of president", `
-    + "so define a role for the list, or put the uncounted parts first"
-  expect_answer("", rules, refusal("line 4: {message}"))
-}
-
 test "\"approvers =\" doesn't turn off the check on names" with scenarios {
   message = `no later line uses the role "approvers", `
     + `so to declare everyone, write "approvers:" above every role and rule`

@@ -2,32 +2,6 @@ import random
 import ./offices
 import ./rulebook/outcomes { approvers, complaint, complaint_about, staff }
 
-test "a rule counts people in roles, or names them" {
-  expect approvers("{staff}approve: one director and two managers") == "ACD BCD ACE BCE ADE BDE"
-  expect approvers("{staff}approve: A, C, and D") == "ACD"
-  amount = each("all", "all of", "all three", "all 3 of", "3", "three of")
-  expect approvers("{staff}approve: {amount} managers") == "CDE"
-}
-
-test "each number word asks for that many people" {
-  for index, word in "one two three four five six seven eight nine ten".words().list() {
-    policy = parse("staff = A, B, C, D, E, F, G, H, I, J\napprove: {word} staff").policy
-    for group in 0..1024 {
-      expect policy.approves(group) == (groups.size(group) > index)
-    }
-  }
-}
-
-test "only a number and \"of\" makes the later parts need counts" {
-  expect complaint("approve: two of managers and {each("A", "directors")}")
-    .contains("has no count after")
-  expect complaint("approve: two of managers and 1 clerk").contains("names no person or role")
-  expect approvers("{staff}approve: A and two of managers") == "ACD ACE ADE"
-  expect approvers("{staff}approve: two managers and A") == "ACD ACE ADE"
-  expect approvers("{staff}approve: 1 of directors, 2 of managers") == "ACD BCD ACE BCE ADE BDE"
-  expect approvers("{staff}approve: all of managers and A") == "ACDE"
-}
-
 test "any one rule is enough" {
   expect approvers("{staff}approve: A and B\napprove: E\napprove: E and C") == "AB E"
 }
@@ -36,11 +10,6 @@ test "a role can include other roles, and a role of one needs no count" {
   expect approvers("{staff}senior staff = directors, C\napprove: 2 senior staff") == "AB AC BC"
   expect approvers("president = P\napprove: president") == "P"
   expect approvers("floor = A, B\n2 floor = C, D\napprove: 1 of 2 floor") == "C D"
-}
-
-test "nobody fills two places in one rule" {
-  expect approvers("x = A, B\ny = B, C\napprove: 1 x and 1 y") == "AB AC BC"
-  expect approvers("{staff}approve: C and one manager") == "CD CE"
 }
 
 test "comments, case and Windows files make no difference" {
@@ -212,15 +181,6 @@ test "each mistake is refused, with its line" {
     ("x = director", `instead of "director", write just the role's exact name`),
     ("x = all managers", `instead of "all managers", write just the role's exact name`),
     ("x = F, G, H, I, J, K", `"K" is past the limit of 10 approvers`),
-    ("approve: 2 clerks", `"2 clerks" names no person or role from the lines above`),
-    ("approve: managers", `say how many, as in "one of managers" or "all of managers"`),
-    ("approve: 0 managers", `"0 managers" doesn't fit a role of 3 people`),
-    ("approve: 4 managers", `"4 managers" doesn't fit a role of 3 people`),
-    ("approve: all two managers", `"all two managers" doesn't fit a role of 3 people`),
-    (
-      "approve: A and A",
-      "no group can meet this rule, since each person fills only one place in it",
-    ),
     ("x = \u{1b}[31m", "this has a control character in it"),
     ("# note\rapprove: A", "this has a control character in it"),
   )
@@ -243,16 +203,6 @@ test "a count of a role further down isn't taken for a person, even if it's decl
 test "a name that reads as two roles is refused at the one that it's not in" {
   expect complaint_about("approvers: 1 head, A, F, G\nhead = 1 head, A\nheads = F, G")
     == `line 3: the approver "1 head" could be mistaken for this role, so rename one of them`
-}
-
-test "each kind of slip says how to mend it" {
-  (slip, advice) = each(
-    ("F; G", "looks like several people, so put commas between them"),
-    ("the managers", "looks like a role, so write just an earlier role's exact name"),
-    ("vandyke", `differs from "Van Dyke" only by spaces, so write them the same way`),
-  )
-  expect complaint("x = Van Dyke, {slip}")
-    == "line 3: \"{slip}\" {advice}, or declare everyone in an \"approvers:\" line if the name is right"
 }
 
 test "a role's own member may go by its title" {

@@ -1,8 +1,42 @@
-// Writes slips into roles' lists. It builds each from the mistake that a writer would make, so it
-// knows that the name is nobody's without having to read it.
+// Names in a role's list that are unlikely to be a new person's.
 import random
-import ./offices { Office }
-import ./rulebook
+import server/scenarios
+import ../command
+import ../offices { Office }
+import ../rulebook
+import ./outcomes { complaint }
+
+test "a slip in a role's list gets no points" with scenarios {
+  (rules, line, name) = each(
+    ("部長 = 佐藤 一郎\n課長 = 佐藤一郎, 田中\napprove: 部長 and one 課長\n", 2, "佐藤一郎"),
+    (
+      "director = Sato\nmanagers = Tanaka, Ito\nseniors = the director, managers\napprove: two seniors\n",
+      3,
+      "the director",
+    ),
+    ("seniors = Sato, two managers\napprove: all seniors\n", 1, "two managers"),
+    ("部長 = 佐藤\n課長 = 田中・伊藤・加藤\napprove: 部長 and all 課長\n", 2, "田中・伊藤・加藤"),
+    (
+      "approvers: Sato, Abe, Ono\ndeputies = Abe, Ono\nseniors = Sato, deputy\napprove: two seniors\n",
+      3,
+      "deputy",
+    ),
+  )
+  run = command.run("", rules)
+  expect run.exit_code == 2 and run.stdout == ""
+  expect run.stderr.starts_with("approval-points: line {line}: \"{name}\" ")
+  expect run.stderr.contains(`"approvers:" line`)
+}
+
+test "each kind of slip says how to mend it" {
+  (slip, advice) = each(
+    ("F; G", "looks like several people, so put commas between them"),
+    ("the managers", "looks like a role, so write just an earlier role's exact name"),
+    ("vandyke", `differs from "Van Dyke" only by spaces, so write them the same way`),
+  )
+  expect complaint("x = Van Dyke, {slip}")
+    == "line 3: \"{slip}\" {advice}, or declare everyone in an \"approvers:\" line if the name is right"
+}
 
 test "a slip is refused in any file, and is a person only if it's declared" (seed: u32) {
   var rng = random.new(seed)
@@ -119,6 +153,7 @@ const amounts: List<Text> = [
   "seven", "eight", "nine", "ten", "1", "2 of", "10", "02", "+2",
 ]
 
+// Builds a slip from the mistake that a writer would make, so it's known to be nobody's name.
 fn draw_slip(edit rng: random.Rng, person: Str) -> Text {
   slip = match rng.below(3) {
     0 => person + offices.pick(edit rng, separators) + offices.pick(edit rng, ["Mori", "森"])

@@ -1,7 +1,9 @@
 // Text may be dropped from a line only where its writer plainly meant a comment.
 import random
-import ./offices
-import ./rulebook
+import server/scenarios
+import ../command { expect_answer, refusal }
+import ../offices
+import ../rulebook
 
 // Some have an invisible character, which counts for nothing.
 const spaces: List<Text> = [" ", "\t", "\u{a0}", "\u{2003}", "\u{3000}", "\u{200b} \u{200b}"]
@@ -17,6 +19,11 @@ test "a mark with spaces on both sides, or at the end, begins a comment" {
 test "a line that begins with a mark is a comment, whatever follows" {
   line = each(spaces + nothings) + each(marks) + each("", "approve: B", "## x", " Clerk #1")
   expect outcome("x = A, B\n{line}\napprove: A") == outcome("x = A, B\napprove: A")
+}
+
+test "a # in a name doesn't cut the line short" with scenarios {
+  message = `line 1: to begin a comment, put a space on each side of "#", which no name can hold`
+  expect_answer("", "clerks = Clerk #1, Clerk #2\napprove: all clerks\n", refusal(message))
 }
 
 test "a mark that touches other text is refused, in each kind of line" {
