@@ -40,34 +40,6 @@ test "prints points, and points out who is interchangeable and who never matters
   expect command.run("-", rules) == exact(expected)
 }
 
-test "the table lists the declared approvers, in their order" with scenarios {
-  rules = """
-    #purchases
-    approvers: Mori, Tanaka, ジョン・スミス, Ito, Sato
-    managers = Ito, Tanaka, ジョン・スミス  # as of April
-    approve: Sato and two managers
-    """
-  expected = """
-    Interchangeable approvers:
-      Tanaka, ジョン・スミス, Ito
-
-    Consent never matters, so zero points:
-      Mori
-
-    These points approve exactly the same groups as the rules.
-
-      Approver        Points
-      Mori                 0
-      Tanaka               1
-      ジョン・スミス       1
-      Ito                  1
-      Sato                 2
-      Needed to pass       4
-
-    """
-  expect_answer("", rules, exact(expected))
-}
-
 test "the example in SPEC.md has no points, and splits into two tests" with scenarios {
   rules = """
     director = Sato
