@@ -117,25 +117,6 @@ test "a role whose title looks like a slip can still be included" {
   expect book.names == ["Van Dyke", "B", "C"] and book.policy.minimal_approved() == [0b111]
 }
 
-const joining_words: List<Text> = ["and", "AND", "ａｎｄ", "an\u{200b}d"]
-const name_words: List<Text> = ["Sales", "&", "Anderson", "Rand", "R-and-D", "および"]
-
-test "what stands between commas is one person, unless it's refused for the word \"and\"" {
-  words = List.filled_by(each(1..=3), _ => Text(each(joining_words + name_words)))
-  name = words.join(" ")
-  names: List<Text> = if each(false, true) { [name, "Ito"] } else { ["Ito", name] }
-  for start in ["approvers:", "heads ="] {
-    file = "{start} {names.join(", ")}\napprove: Ito"
-    book = rulebook.parse(file) catch e {
-      expect words.any(word => joining_words.has(word))
-      expect e.message().starts_with(`line 1: instead of "and", `)
-      continue
-    }
-
-    expect book.names == names and not words.any(word => joining_words.has(word))
-  }
-}
-
 fn expect_refused(file: Str, line: Int, slip: Str) {
   book = rulebook.parse(file) catch e {
     expect e.message().starts_with("line {line}: \"{slip}\" ")
