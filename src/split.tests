@@ -1,6 +1,91 @@
 import random
+import server/scenarios
+import ./command { expect_answer, impossible }
+import ./examples { ringi_classes, ringi_evidence }
 import ./rulebook
 import ./samples
+
+test "the example in SPEC.md has no points, and splits into two tests" with scenarios {
+  rules = """
+    director = Sato
+    managers = Tanaka, Ito, Kato
+    section heads = Abe, Ono, Ueda
+    approve: one director and two managers
+    approve: all three section heads
+    """
+  ending = """
+    Split the rules into two tests, and approve a proposal that passes EITHER.
+
+      Approver        Test 1  Test 2
+      Sato                 2       0
+      Tanaka               1       0
+      Ito                  1       0
+      Kato                 1       0
+      Abe                  0       1
+      Ono                  0       1
+      Ueda                 0       1
+      Needed to pass       4       3
+
+    """
+  expect_answer("", rules, impossible(ringi_classes + ringi_evidence + ending))
+}
+
+test "a split takes three tests where the first search finds four" with scenarios {
+  rules = """
+    directors = Sato, Suzuki, Tanaka
+    managers = Ito, Kato, Abe
+    section heads = Ono, Ueda
+    approve: two section heads
+    approve: one manager and two directors
+    """
+  expected = """
+    Interchangeable approvers:
+      Sato, Suzuki, Tanaka
+      Ito, Kato, Abe
+      Ono, Ueda
+
+    No points can match these rules.
+
+    Each of these groups is approved:
+      Sato, Tanaka, Ito
+      Sato, Suzuki, Kato
+
+    They can trade members to form these groups, which all fail:
+      Sato, Suzuki, Tanaka
+      Sato, Ito, Kato
+
+    Trading doesn't change their combined points, so with any points, at least one
+    of the new groups would pass.
+
+    Two tests aren't enough either. Split the rules into 3 tests,
+    and approve a proposal that passes ALL of them.
+
+      Approver        Test 1  Test 2  Test 3
+      Sato                 0       1       1
+      Suzuki               0       1       1
+      Tanaka               0       1       1
+      Ito                  2       0       0
+      Kato                 2       0       0
+      Abe                  2       0       0
+      Ono                  1       0       2
+      Ueda                 1       2       0
+      Needed to pass       2       2       2
+
+    """
+  expect_answer("", rules, impossible(expected))
+}
+
+test "the advice says how the tests are joined" with scenarios {
+  (rules, advice) = each(
+    ("approve: 1 x and 1 y", "into two tests, and approve a proposal that passes BOTH."),
+    ("approve: 1 x, 1 y and 1 z", "into 3 tests,\nand approve a proposal that passes ALL of them."),
+    (
+      "approve: 2 x\napprove: 2 y\napprove: 2 z",
+      "3 tests,\nand approve a proposal that passes ANY ONE",
+    ),
+  )
+  expect command.run("", "x = A, B\ny = C, D\nz = E, F\n{rules}").stdout.contains(advice)
+}
 
 test "one from each of two roles becomes two tests that both have to pass" {
   book = rulebook.parse("x = A, B\ny = C, D\nz = E\napprove: 1 x and 1 y")
