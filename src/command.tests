@@ -29,3 +29,8 @@ pub fn impossible(stdout: Str) -> CommandResult { CommandResult { exit_code: 1, 
 pub fn refusal(message: Str) -> CommandResult {
   CommandResult { exit_code: 2, stderr: "approval-points: {message}\n" }
 }
+
+pub fn refusal_of_total(total: Int, group: Str) -> CommandResult {
+  reason = "rounding up would pass a group that the rules refuse: {group}"
+  refusal("--total {total} can't be used, since {reason}")
+}
