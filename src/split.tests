@@ -30,6 +30,44 @@ test "the example in SPEC.md has no points, and splits into two tests" with scen
   expect_answer("", rules, impossible(ringi_classes + ringi_evidence + ending))
 }
 
+test "one line can need two tests" with scenarios {
+  rules = """
+    directors = Sato, Suzuki
+    managers = Tanaka, Ito, Kato
+    approve: 1 of directors, 2 of managers
+    """
+  expected = """
+    Interchangeable approvers:
+      Sato, Suzuki
+      Tanaka, Ito, Kato
+
+    No points can match these rules.
+
+    Each of these groups is approved:
+      Suzuki, Tanaka, Ito
+      Sato, Tanaka, Kato
+
+    They can trade members to form these groups, which all fail:
+      Sato, Suzuki, Tanaka
+      Tanaka, Ito, Kato
+
+    Trading doesn't change their combined points, so with any points, at least one
+    of the new groups would pass.
+
+    Split the rules into two tests, and approve a proposal that passes BOTH.
+
+      Approver        Test 1  Test 2
+      Sato                 0       1
+      Suzuki               0       1
+      Tanaka               1       0
+      Ito                  1       0
+      Kato                 1       0
+      Needed to pass       2       1
+
+    """
+  expect_answer("", rules, impossible(expected))
+}
+
 test "a split takes three tests where the first search finds four" with scenarios {
   rules = """
     directors = Sato, Suzuki, Tanaka

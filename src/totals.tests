@@ -261,3 +261,14 @@ test "other points are given where rounding would pass a refused group" with sce
 test "--safe doesn't stand in for exact points that don't fit the total" with scenarios {
   expect_answer("--safe --total 2", purchases, refusal_of_total(2, "Sato, Tanaka"))
 }
+
+test "a total is refused if only unequal points for interchangeable people would fit it"
+    with scenarios {
+  rules = """
+    directors = Sato, Suzuki, Mori, Endo, Ueda
+    managers = Tanaka, Ito, Kato, Abe, Ono
+    approve: all directors and one manager
+    """
+  group = "Sato, Suzuki, Mori, Endo, Ueda"
+  expect_answer(each("--total 100", "--safe --total 100"), rules, refusal_of_total(100, group))
+}

@@ -1,19 +1,19 @@
 // Parts of a rule that could refer to more than one role or person.
 import server/scenarios
-import ../command { expect_answer, refusal }
+import ../command { exact, expect_answer, refusal }
 import ../groups { Group }
 import ../rulebook
-import ./outcomes { approvers, complaint_about }
+import ./outcomes { approvers }
 
-test "a part that could mean two things is refused" {
+test "a part that could mean two things is refused" with scenarios {
   (text, part) = each(
     ("director = A\ndirectors = B, C\napprove: one director", "one director"),
     ("manager = A\n\napprove: all managers\nmanagers = B, C", "all managers"),
     ("section heads = A, B\n1 section head = C\napprove: 1 section head", "1 section head"),
     ("approvers: one manager, A\nmanagers = one manager, A\napprove: one manager", "one manager"),
   )
-  expect complaint_about(text)
-    == "line 3: \"{part}\" could mean more than one role or person, so rename one of them"
+  message = "\"{part}\" could mean more than one role or person, so rename one of them"
+  expect_answer("", text, refusal("line 3: {message}"))
 }
 
 test "a look-alike role doesn't approve in place of a later one" with scenarios {
@@ -46,6 +46,29 @@ test "a look-alike does no harm if it has the same people, or isn't the one that
   expect approvers("manager = A, B\napprove: all managers\nmanagers = B, A") == "AB"
   expect approvers("manager = A\napprove: manager\nmanagers = B, C") == "A"
   expect approvers("floor = A\n2 floor = B\napprove: 2 floor") == "B"
+}
+
+test "a look-alike with the same people gets its points" with scenarios {
+  rules = """
+    manager = Sato, Ito
+    auditor = Mori
+    approve: all two of managers and auditor
+    managers = Ito, Sato
+    """
+  expected = """
+    Interchangeable approvers:
+      Sato, Ito, Mori
+
+    These points approve exactly the same groups as the rules.
+
+      Approver        Points
+      Sato                 1
+      Ito                  1
+      Mori                 1
+      Needed to pass       3
+
+    """
+  expect_answer("", rules, exact(expected))
 }
 
 // The tests below write out every way to spell every part of a rule, so they know all that a part

@@ -1,4 +1,6 @@
 // Defining roles, and keeping them apart from people.
+import server/scenarios
+import ../command { expect_answer, refusal }
 import ../rulebook
 import ./outcomes { approvers, complaint, complaint_about, staff }
 
@@ -18,6 +20,15 @@ test "each mistake in a role is refused, with its line" {
     ("x = F, G, H, I, J, K", `"K" is past the limit of 10 approvers`),
   )
   expect complaint(line) == "line 3: {message}"
+}
+
+test "people who appear in no rule count toward the limit of ten" with scenarios {
+  rules = """
+    directors = Sato, Suzuki, Mori, Endo, Ueda
+    managers = Tanaka, Ito, Kato, Abe, Ono, Goto
+    approve: two directors
+    """
+  expect_answer("", rules, refusal(`line 2: "Goto" is past the limit of 10 approvers`))
 }
 
 test "a role that's used above its own line isn't taken for a person" {

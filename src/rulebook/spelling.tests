@@ -1,4 +1,6 @@
 import random
+import server/scenarios
+import ../command
 import ../offices
 import ../rulebook
 import ./outcomes { approvers, complaint }
@@ -12,6 +14,31 @@ test "Japanese names and full-width characters are read" {
     == "佐藤 一郎鈴木 佐藤 一郎髙橋"
   expect approvers("課長＝ｻﾄｳ､Ito　＃　、Kato\napprove: サトウ\napprove: all 課長") == "ｻﾄｳ"
   expect approvers("課長＝ｻﾄｳ､Ito　＃　、Kato\napprove: all 課長") == "ｻﾄｳIto"
+}
+
+test "names are printed as they were first written" with scenarios {
+  rules = """
+    approvers：Sato、Tanaka、Ito、Kato
+    director＝Sato
+    managers＝Tanaka、Ito、Kato
+    seniors＝director、managers
+    approve：ITO and ２ seniors
+    """
+  expected = """
+    Interchangeable approvers:
+      Sato, Tanaka, Kato
+
+    These points approve exactly the same groups as the rules.
+
+      Approver        Points
+      Sato                 1
+      Tanaka               1
+      Ito                  2
+      Kato                 1
+      Needed to pass       4
+
+    """
+  expect command.run("-", "{rules}\n".replace("\n", "\r\n")) == command.exact(expected)
 }
 
 test "an invisible character doesn't make a second person" {
