@@ -1,12 +1,11 @@
 #!/usr/bin/env python3
 """Checks that --safe stays quick on long files for ten people."""
-import os
 import random
 import resource
-import subprocess
 from itertools import combinations
 
-PEOPLE = "ABCDEFGHIJ"
+from command import PEOPLE, listed, rules_file, run
+
 MAX_CPU_SECONDS = 5
 
 
@@ -15,21 +14,19 @@ def cpu_seconds():
 
 
 def check(roles, lines, total):
-    rules = f"approvers: {', '.join(PEOPLE)}\n"
-    rules += "".join(f"{title} = {', '.join(members)}\n" for title, members in roles.items())
-    rules += "".join(f"approve: {line}\n" for line in lines)
-    for options in [[], ["--total", str(total)]]:
+    rules = rules_file(lines, roles)
+    for options in [[], ["--total", total]]:
         before = cpu_seconds()
-        command = [os.environ["PROGRAM"], "--safe", *options]
-        run = subprocess.run(command, input=rules, text=True, capture_output=True, timeout=60)
-        assert (run.returncode, run.stderr) == (1, "") and "These safe points" in run.stdout, run
+        done = run(rules, "--safe", *options)
+        assert (done.returncode, done.stderr) == (1, ""), done
+        assert "These safe points" in done.stdout, done
         assert cpu_seconds() - before < MAX_CPU_SECONDS
 
 
 rng = random.Random(1)
 
 # Half of the groups of five, each many times over.
-fives = rng.sample([", ".join(group) for group in combinations(PEOPLE, 5)], 126)
+fives = rng.sample([listed(group) for group in combinations(PEOPLE, 5)], 126)
 check({}, rng.choices(fives, k=20_000), 10)
 
 # Lines that each take in many groups.
@@ -52,4 +49,4 @@ BEFGIJ BDFGHJ ABDGHJ ABDFGI ABDGIJ ACFGHI ABDFHI ABCHIJ BCEFGH BEFHIJ BCEFIJ ABC
 DEFGHI ABCFGJ BEFGHI ABGHIJ BCGHIJ BCDFGI CEFGHI ABCFGH ABCDFI BCEGIJ ABEFHI ABCFGI ABDFGH ABCDEG
 BDEHIJ CFGHIJ BCFGHI ABDEGI ABEGHI CDEFIJ CDEGHI
 """
-check({}, [", ".join(team) for team in teams.split()], 313)
+check({}, [listed(team) for team in teams.split()], 313)

@@ -1,14 +1,11 @@
 #!/usr/bin/env python3
 """Runs the built program on hard rules for ten people, and checks what it prints."""
-import os
 import random
 import re
-import subprocess
 from collections import Counter
-from itertools import combinations
 
-PEOPLE = "ABCDEFGHIJ"
-GROUPS = [frozenset(group) for size in range(11) for group in combinations(PEOPLE, size)]
+from command import GROUPS, PEOPLE, passing_as_advised, printed_tests, rules_file, run
+
 FIVES = [group for group in GROUPS if len(group) == 5]
 
 
@@ -20,32 +17,20 @@ def groups_under(heading, output):
     return found
 
 
-def printed_tests(output):
-    rows = re.findall(r"^  ([A-J]|Needed to pass)((?: +\d+)+)$", output, re.M)
-    columns = zip(*(map(int, cells.split()) for _, cells in rows))
-    return [dict(zip((name for name, _ in rows), column)) for column in columns]
-
-
 def check(approves):
     """Returns how many tests the program's answer has."""
     approved = {group for group in GROUPS if approves(group)}
-    rules = f"staff = {', '.join(PEOPLE)}\n"
-    rules += "".join(f"approve: {', '.join(group)}\n" for group in approved)
-    run = subprocess.run(
-        [os.environ["PROGRAM"]], input=rules, text=True, capture_output=True, timeout=60
-    )
-    output = run.stdout
+    lines = [", ".join(group) for group in approved]
+    done = run(rules_file(lines, roles={"staff": PEOPLE}, approvers=None))
+    output = done.stdout
     tests = printed_tests(output)
-    assert (run.returncode, run.stderr) == (0 if len(tests) == 1 else 1, ""), run
-
-    join = any if "EITHER" in output or "ANY ONE" in output else all
-    for group in GROUPS:
-        passes = join(sum(test[name] for name in group) >= test["Needed to pass"] for test in tests)
-        assert passes == (group in approved), (group, output)
+    assert (done.returncode, done.stderr) == (0 if len(tests) == 1 else 1, ""), done
+    assert passing_as_advised(tests, output) == approved, output
 
     bystanders = {name for name in PEOPLE if all(group - {name} in approved for group in approved)}
     assert groups_under("so zero points", output) == ([bystanders] if bystanders else []), output
-    assert {name for name in PEOPLE if all(test[name] == 0 for test in tests)} == bystanders, output
+    zeros = {name for name in PEOPLE if all(test.points[name] == 0 for test in tests)}
+    assert zeros == bystanders, output
 
     if len(tests) > 1:
         before, after = groups_under("is approved", output), groups_under("all fail", output)

@@ -1,56 +1,53 @@
 #!/usr/bin/env python3
 """Compares what --total prints with the answer without it, and with the rules, for ten people."""
-import os
 import random
-import re
-import subprocess
 from collections import Counter
-from itertools import combinations
 
-PEOPLE = "ABCDEFGHIJ"
-GROUPS = [group for size in range(11) for group in combinations(range(10), size)]  # In order.
-TABLE = re.compile(r"^  Approver .*?^  Needed to pass[ \d]+$", re.M | re.S)
-outcomes = Counter()
+from command import GROUPS, PEOPLE, TABLE, Test
+from command import listed, passing_as_advised, printed_tests, rules_file, run
 
-
-def run(rules, *options):
-    command = [os.environ["PROGRAM"], *options]
-    return subprocess.run(command, input=rules, text=True, capture_output=True, timeout=60)
-
-
-def listed(group):
-    return ", ".join(PEOPLE[person] for person in group)
-
-
-def printed_tests(output):
-    """Each test is everyone's points, and then its total."""
-    rows = TABLE.search(output)[0].splitlines()[1:]
-    return list(zip(*(map(int, re.findall(r"-?\d+", row)) for row in rows)))
-
-
-def passing(test):
-    return {group for group in GROUPS if sum(test[person] for person in group) >= test[-1]}
+outcomes = Counter()  # What became of each total, for each kind of answer.
 
 
 def rules_for(approved):
-    lines = "".join(f"approve: {listed(group)}\n" for group in GROUPS if group in approved)
-    return f"approvers: {', '.join(PEOPLE)}\n{lines}"
+    return rules_file(listed(group) for group in GROUPS if group in approved)
 
 
 def fits(approved, total):
-    return run(rules_for(approved), "--total", str(total)).returncode == 0
+    return run(rules_for(approved), "--total", total).returncode == 0
+
+
+def rounded_up(test, total):
+    return Test({name: -(-test.points[name] * total // test.needed) for name in PEOPLE}, total)
+
+
+def check_converted(old, rounded, new, done):
+    assert new.needed == rounded.needed, done
+    pairs = {(old.points[name], new.points[name]) for name in PEOPLE} | {(old.needed, new.needed)}
+    assert all((before == 0) == (after == 0) for before, after in pairs), done
+    assert len(pairs) == len({before for before, _ in pairs}), done  # Equal points stay equal.
+    assert new == rounded or rounded.passing() != old.passing() == new.passing(), done
+
+
+def check_fitted(approved, total, plain, done):
+    [fitted] = printed_tests(done.stdout)
+    passing = fitted.passing()
+    assert fitted.needed == total and set() < passing <= approved, done
+    opening = plain.stdout.partition("These safe points")[0]
+    count = f"These safe points pass {len(passing)} of the {len(approved)} "
+    assert done.stdout.startswith(opening + count), done
 
 
 def check(approved, totals, *options):
     rules = rules_for(approved)
     plain = run(rules, *options)
     before = printed_tests(plain.stdout)
+    passed_before = passing_as_advised(before, plain.stdout)
     kind = "exact" if plain.returncode == 0 else "safe" if options else "split"
-    join = set.union if re.search("EITHER|ANY ONE", plain.stdout) else set.intersection
     for total in totals:
-        done = run(rules, *options, "--total", str(total))
-        rounded = [tuple(-(-cell * total // test[-1]) for cell in test) for test in before]
-        leaks = join(*map(passing, rounded)) - approved
+        done = run(rules, *options, "--total", total)
+        rounded = [rounded_up(test, total) for test in before]
+        leaks = passing_as_advised(rounded, plain.stdout) - approved
         if leaks and done.returncode == 2:
             assert done.stdout == "" and f"--total {total} " in done.stderr, done
             assert done.stderr.endswith(f": {listed(min(leaks, key=GROUPS.index))}\n"), done
@@ -58,32 +55,24 @@ def check(approved, totals, *options):
             continue
 
         assert (done.returncode, done.stderr) == (plain.returncode, ""), done
-        after = printed_tests(done.stdout)
-        if kind == "safe" and leaks and not fits(passing(before[0]), total):
-            [fitted] = after
-            assert fitted[-1] == total and min(fitted) >= 0, done
-            assert set() < passing(fitted) <= approved, done
-            opening = plain.stdout.partition("These safe points")[0]
-            count = f"These safe points pass {len(passing(fitted))} of the {len(approved)} "
-            assert done.stdout.startswith(opening + count), done
+        if kind == "safe" and leaks and not fits(passed_before, total):
+            check_fitted(approved, total, plain, done)
             outcomes[kind, "fitted"] += 1
             continue
 
+        after = printed_tests(done.stdout)
         assert TABLE.sub("", done.stdout) == TABLE.sub("", plain.stdout), done
         assert len(after) == len(before) and (leaks or after == rounded), done
-        assert join(*map(passing, after)) == join(*map(passing, before)), done
+        assert passing_as_advised(after, plain.stdout) == passed_before, done
         for old, scaled, new in zip(before, rounded, after):
-            assert new[-1] == total and min(new) >= 0, done
-            assert [cell == 0 for cell in new] == [cell == 0 for cell in old], done
-            assert len(set(zip(old, new))) == len(set(old)), done  # Equal points stay equal.
-            assert new == scaled or passing(scaled) != passing(old) == passing(new), done
+            check_converted(old, scaled, new, done)
         outcomes[kind, "other points" if leaks else "rounded"] += 1
 
 
 def draw_weighted(rng):
     limit = rng.choice([3, 6, 20, 200])
-    weights = [rng.randrange(limit) for _ in PEOPLE]
-    return passing((*weights, 1 + int(sum(weights) * rng.uniform(0.3, 0.8))))
+    points = {name: rng.randrange(limit) for name in PEOPLE}
+    return Test(points, 1 + int(sum(points.values()) * rng.uniform(0.3, 0.8))).passing()
 
 
 rng = random.Random(1)
