@@ -1,35 +1,13 @@
 #!/usr/bin/env python3
 """Compares all that --safe prints, with and without --total, with a slow model of its rules."""
-import os
 import random
-import re
-import subprocess
 from collections import Counter
 from itertools import combinations
 
-NAMES = "ABCDEFGHIJ"
+from command import PEOPLE, TABLE, Test, groups_of, listed, printed_tests, rules_file, run
+
 END_OF_EVIDENCE = "of the new groups would pass.\n\n"
 outcomes = Counter()  # What became of each total.
-
-
-def run_command(rules, *options):
-    command = [os.environ["PROGRAM"], *options]
-    return subprocess.run(command, input=rules, text=True, capture_output=True, timeout=60)
-
-
-def run(rules, *options):
-    done = run_command(rules, *options)
-    assert done.stderr == "", done
-    return done.returncode, done.stdout
-
-
-def groups_of(people):
-    """Lists every group in order, since that's how `combinations` goes."""
-    return [frozenset(group) for size in range(11) for group in combinations(people, size)]
-
-
-def listed(group):
-    return ", ".join(sorted(group))
 
 
 def minimal(groups):
@@ -80,123 +58,164 @@ def all_safe_weights(limits, failing, total):
     return found
 
 
-def points_in(output):
-    return {name: int(cell) for name, cell in re.findall(r"^  ([A-J]) +(\d+)$", output, re.M)}
+class Office:
+    """A rules file and what it means. Each of its lines is a text and the groups that meet it."""
+
+    def __init__(self, people, roles, lines):
+        self.people = people
+        self.rules = rules_file([text for text, _ in lines], roles, people)
+        self.meeting = {number: met for number, (_, met) in enumerate(lines, len(roles) + 2)}
+        self.groups = groups_of(people)
+        self.everyone = frozenset(people)
+        self.approved = set().union(*self.meeting.values())
+        self.approved_in_order = [group for group in self.groups if group in self.approved]
+        self.idle = {name for name in people if not self.matters(name)}
+
+        classes = {frozenset(b for b in people if a == b or self.can_swap(a, b)) for a in people}
+        self.classes = sorted(classes, key=min)
+
+        # These are the makeups of the largest refused groups.
+        blockers = minimal({self.everyone - group for group in set(self.groups) - self.approved})
+        self.failing = {self.makeup(self.everyone - group) for group in blockers}
+
+    def matters(self, name):
+        return any(group - {name} not in self.approved for group in self.approved)
+
+    def can_swap(self, a, b):
+        with_one = (group for group in self.approved if len(group & {a, b}) == 1)
+        return all(group ^ {a, b} in self.approved for group in with_one)
+
+    def makeup(self, group):
+        """How many members the group has from each class."""
+        return tuple(len(group & members) for members in self.classes)
+
+    def least_makeups(self, groups):
+        return {self.makeup(group) for group in minimal(groups)}
+
+    def can_safely_pass(self, groups):
+        return not conflict(self.least_makeups(groups), self.failing)
+
+    def rules_approving(self, groups):
+        return rules_file(map(listed, minimal(groups)), approvers=self.people)
 
 
-def table_of(points, total):
-    rows = [("Approver", "Points"), *sorted(points.items()), ("Needed to pass", total)]
+def table_of(test):
+    rows = [("Approver", "Points"), *sorted(test.points.items()), ("Needed to pass", test.needed)]
     return "".join(f"  {name:<14}  {cell:>6}\n" for name, cell in rows)
 
 
-def check(people, roles, lines):
-    """Each line is its text and the groups that meet it. Returns what was printed."""
-    heading = f"approvers: {listed(people)}\n"
-    rules = heading + "".join(f"{title} = {listed(role)}\n" for title, role in roles.items())
-    rules += "".join(f"approve: {text}\n" for text, _ in lines)
-    meeting = {number: met for number, (_, met) in enumerate(lines, len(roles) + 2)}
-    (code, plain), (safe_code, output) = run(rules), run(rules, "--safe")
-    assert safe_code == code, rules
-    if code == 0:
-        assert output == plain, rules
-        return output
+def expected_answer(office, opening, table):
+    """All that should be printed along with this table of safe points."""
+    [test] = printed_tests(table)
+    passing = test.passing(office.groups)
+    working = ", ".join(str(number) for number, met in office.meeting.items() if met <= passing)
+    answer = f"{opening}These safe points pass {len(passing)} of the {len(office.approved)} "
+    answer += f"approved groups, and no refused group.\n\n{table}\n"
+    answer += f"Lines that work as written: {working or 'none'}\n\n"
+    answer += "Approved by the rules, but short of points:\n"
+    answer += "".join(shortfall_rows(office, test, passing))
 
-    groups = groups_of(people)
-    approved = set().union(*meeting.values())
-    idle = {name for name in people if all(group - {name} in approved for group in approved)}
+    zeros = {name for name in office.people if test.points[name] == 0}
+    assert office.idle <= zeros, office.rules
+    if silenced := zeros - office.idle:
+        answer += "\nConsent matters under the rules, but gets zero points:\n"
+        answer += f"  {listed(silenced)}\n"
+    return answer
 
-    def can_swap(a, b):
-        return all(group ^ {a, b} in approved for group in approved if len(group & {a, b}) == 1)
 
-    classes = {frozenset(b for b in people if a == b or can_swap(a, b)) for a in people}
-    classes = sorted(classes, key=min)
+def shortfall_rows(office, test, passing):
+    alike = {}
+    for group in sorted(minimal(office.approved) - passing, key=office.groups.index):
+        alike.setdefault(office.makeup(group), []).append(group)
+    for group, *others in alike.values():
+        number = min(number for number, met in office.meeting.items() if group in met)
+        extra = min(
+            (extra for extra in office.groups if not extra & group and extra | group in passing),
+            key=lambda extra: (len(extra), -test.score(extra)),
+        )
+        like_it = f", and {len(others)} like it" if others else ""
+        yield f"  {listed(group)} (line {number}{like_it}): add {listed(extra)}\n"
 
-    def makeup(group):
-        return tuple(len(group & members) for members in classes)
 
-    points = points_in(output)
-    total = int(re.search(r"Needed to pass +(\d+)", output)[1])
-    passing = {group for group in groups if sum(points[name] for name in group) >= total}
-    assert passing <= approved, rules
-    assert all(len({points[name] for name in members}) == 1 for members in classes), rules
+def check_safe(office, opening, output):
+    """Checks the answer to --safe, and returns the groups that its points pass."""
+    [test] = printed_tests(output)
+    passing = test.passing(office.groups)
+    assert passing <= office.approved and office.can_safely_pass(passing), office.rules
+    for members in office.classes:
+        assert len({test.points[name] for name in members}) == 1, office.rules
 
     # Better points would do all that these do up to some line or group, and then serve that too.
-    everyone = groups[-1]
-    blockers = minimal({everyone - group for group in groups if group not in approved})
-    failing = {makeup(everyone - group) for group in blockers}
-    assert not conflict({makeup(group) for group in minimal(passing)}, failing), rules
     served = set()
-    for wanted in [*meeting.values(), *({group} for group in groups if group in approved)]:
+    for wanted in [*office.meeting.values(), *({group} for group in office.approved_in_order)]:
         if wanted <= passing:
             served |= wanted
         else:
-            assert conflict({makeup(group) for group in minimal(served | wanted)}, failing), rules
+            assert not office.can_safely_pass(served | wanted), office.rules
 
-    def answer(points, passing, table):
-        working = ", ".join(str(number) for number, met in meeting.items() if met <= passing)
-        expected = plain[: plain.index(END_OF_EVIDENCE)] + END_OF_EVIDENCE
-        expected += f"These safe points pass {len(passing)} of the {len(approved)} approved "
-        expected += f"groups, and no refused group.\n\n{table}\n"
-        expected += f"Lines that work as written: {working or 'none'}\n\n"
-        expected += "Approved by the rules, but short of points:\n"
+    exact = run(office.rules_approving(passing))
+    assert (exact.returncode, exact.stderr) == (0, ""), (office.rules, exact)
+    expected = expected_answer(office, opening, TABLE.search(exact.stdout)[0])
+    assert output == expected, (office.rules, output, expected)
+    return passing
 
-        alike = {}
-        for group in sorted(minimal(approved) - passing, key=groups.index):
-            alike.setdefault(makeup(group), []).append(group)
-        for group, *others in alike.values():
-            number = min(number for number, met in meeting.items() if group in met)
-            extra = min(
-                (extra for extra in groups if not extra & group and extra | group in passing),
-                key=lambda extra: (len(extra), -sum(points[name] for name in extra)),
-            )
-            like_it = f", and {len(others)} like it" if others else ""
-            expected += f"  {listed(group)} (line {number}{like_it}): add {listed(extra)}\n"
 
-        assert all(points[name] == 0 for name in idle), rules
-        if silenced := {name for name in people if points[name] == 0} - idle:
-            expected += "\nConsent matters under the rules, but gets zero points:\n"
-            expected += f"  {listed(silenced)}\n"
-        return expected
+def best_out_of(office, total):
+    """Finds the best safe points out of this total by trying them all."""
+    limits = [0 if members <= office.idle else total for members in office.classes]
+    rivals = all_safe_weights(limits, office.failing, total)
+    wishes = [office.least_makeups(met) for met in office.meeting.values()]
+    wishes += [{counts} for counts in dict.fromkeys(map(office.makeup, office.approved_in_order))]
+    for wish in wishes:
+        granting = [w for w in rivals if all(score(w, counts) >= total for counts in wish)]
+        rivals = granting or rivals
 
-    stricter = heading + "".join(f"approve: {listed(team)}\n" for team in minimal(passing))
-    code, exact = run(stricter)
-    assert code == 0, rules
-    expected = answer(points, passing, exact[exact.index("  Approver") :])
-    assert output == expected, (rules, output, expected)
+    sizes = office.makeup(office.everyone)
+    best = min(rivals, key=lambda weights: (score(weights, sizes), weights))
+    points = {name: weight for members, weight in zip(office.classes, best) for name in members}
+    return Test(points, total)
+
+
+def check_total(office, opening, usually_passing, total):
+    """Checks the answer to --safe --total, and returns what became of the total."""
+    best = best_out_of(office, total)
+    passing = best.passing(office.groups)
+    done = run(office.rules, "--safe", "--total", total)
+    if not passing:
+        assert (done.returncode, done.stdout) == (2, ""), (office.rules, done)
+        assert f"--total {total} can't be used" in done.stderr, (office.rules, done)
+        return "refused"
+
+    # Where the usual safe points can be converted, they are, just as exact ones would be.
+    table, outcome = table_of(best), "fitted"
+    if passing == usually_passing:
+        if converted := run(office.rules_approving(passing), "--total", total).stdout:
+            table, outcome = TABLE.search(converted)[0], "converted"
+            assert printed_tests(table)[0].passing(office.groups) == passing, (office.rules, table)
+
+    expected = expected_answer(office, opening, table)
+    assert (done.returncode, done.stdout, done.stderr) == (1, expected, ""), (office.rules, done)
+    return outcome
+
+
+def check(office):
+    """Returns what --safe printed."""
+    plain, safe = run(office.rules), run(office.rules, "--safe")
+    assert plain.stderr == safe.stderr == "", (office.rules, plain, safe)
+    assert safe.returncode == plain.returncode, office.rules
+    if plain.returncode == 0:
+        assert safe.stdout == plain.stdout, office.rules
+        return safe.stdout
+
+    opening = plain.stdout[: plain.stdout.index(END_OF_EVIDENCE)] + END_OF_EVIDENCE
+    passing = check_safe(office, opening, safe.stdout)
 
     # These totals are as high as trying all the points allows.
-    highest = min(100, int(200_000 ** (1 / len(classes))) + 2)
-    wishes = [{makeup(group) for group in minimal(met)} for met in meeting.values()]
-    wishes += [{counts} for counts in dict.fromkeys(makeup(g) for g in groups if g in approved)]
-    for total in [random.Random(rules).randrange(1, highest), highest]:
-        limits = [0 if members <= idle else total for members in classes]
-        rivals = all_safe_weights(limits, failing, total)
-        for wish in wishes:
-            granting = [w for w in rivals if all(score(w, counts) >= total for counts in wish)]
-            rivals = granting or rivals
+    highest = min(100, int(200_000 ** (1 / len(office.classes))) + 2)
+    for total in [random.Random(office.rules).randrange(1, highest), highest]:
+        outcomes[check_total(office, opening, passing, total)] += 1
 
-        best = min(rivals, key=lambda weights: (score(weights, makeup(everyone)), weights))
-        fitted = {name: weight for members, weight in zip(classes, best) for name in members}
-        reaching = {group for group in groups if sum(fitted[name] for name in group) >= total}
-        done = run_command(rules, "--safe", "--total", str(total))
-        if not reaching:
-            assert (done.returncode, done.stdout) == (2, ""), (rules, done)
-            assert f"--total {total} can't be used" in done.stderr, (rules, done)
-            outcomes["refused"] += 1
-            continue
-
-        # Where the usual safe points can be converted, they are, just as exact ones would be.
-        table, outcome = table_of(fitted, total), "fitted"
-        if reaching == passing:
-            converted = run_command(stricter, "--total", str(total)).stdout
-            if converted:
-                table, outcome = converted[converted.index("  Approver") :], "converted"
-
-        expected = answer(points_in(table), reaching, table)
-        assert (done.returncode, done.stdout, done.stderr) == (1, expected, ""), (rules, done)
-        outcomes[outcome] += 1
-
-    return output
+    return safe.stdout
 
 
 def line_of(people, parts):
@@ -209,11 +228,12 @@ def line_of(people, parts):
 
 
 def check_teams(teams):
-    return check(NAMES, {}, [line_of(NAMES, [(name, 1, name) for name in team]) for team in teams])
+    lines = [line_of(PEOPLE, [(name, 1, name) for name in team]) for team in teams]
+    return check(Office(PEOPLE, {}, lines))
 
 
 def check_drawn(rng):
-    people = NAMES[: rng.randint(4, 10)]
+    people = PEOPLE[: rng.randint(4, 10)]
     roles = {f"role {n}": rng.sample(people, rng.randint(2, 4)) for n in range(rng.randint(2, 4))}
     if rng.random() < 0.5:  # Then nobody has two roles, and more people are interchangeable.
         order, count = rng.sample(people, len(people)), min(len(roles), len(people) // 2)
@@ -230,7 +250,7 @@ def check_drawn(rng):
         text, met = line_of(people, chosen)
         if met:
             lines.append((text, met))
-    return check(people, roles, lines)
+    return check(Office(people, roles, lines))
 
 
 rng = random.Random(1)
@@ -240,6 +260,6 @@ for phrase in ["exactly the same", "written: none", "like it", "never matters", 
 
 # Hardly anyone is interchangeable in these, which makes the search work hard.
 for size, count in [(2, 8), (3, 12), (4, 30), (5, 126), (5, 245), (7, 20)]:
-    assert "safe points" in check_teams(rng.sample(list(combinations(NAMES, size)), count))
+    assert "safe points" in check_teams(rng.sample(list(combinations(PEOPLE, size)), count))
 
 assert len(outcomes) == 3 and outcomes["fitted"] >= 100, outcomes
