@@ -8,8 +8,12 @@ pub data Demand { group: Group, should_pass: Bool }
 
 // Points are never negative, so those that get these groups right get every group right.
 pub fn demands_of(policy: Policy) -> List<Demand> {
-  policy.minimal_approved().map(group => Demand { group, should_pass: true })
-    + policy.maximal_refused().map(group => Demand { group, should_pass: false })
+  demands_of_kind(policy, should_pass: true) + demands_of_kind(policy, should_pass: false)
+}
+
+pub fn demands_of_kind(policy: Policy, should_pass: Bool) -> List<Demand> {
+  teams = if should_pass { policy.minimal_approved() } else { policy.maximal_refused() }
+  teams.map(group => Demand { group, should_pass })
 }
 
 // Says who has to get the same points. Someone who is in no tier gets zero. The linear program has
@@ -67,8 +71,11 @@ fn Scale.constraint(self, demand: Demand) -> Constraint {
 // is much quicker than starting again.
 pub type Fit { pub readonly demands: List<Demand>, constraints: List<Constraint>, vertex: Vertex }
 
-pub fn Scale.empty_fit(self) -> Fit {
-  Fit { demands: [], constraints: [], vertex: Vertex.origin(@costs()) }
+// A search starts from points that pass every approved group, or else fail every refused one.
+pub fn Scale.one_sided(self, policy: Policy, should_pass: Bool) -> Fit {
+  empty = Fit { demands: [], constraints: [], vertex: Vertex.origin(@costs()) }
+  @extended(empty, @distinct(demands_of_kind(policy, should_pass)))
+    else panic("demands of one kind can't conflict")
 }
 
 // Returns none if no points meet both the old demands and the new ones.

@@ -84,8 +84,7 @@ type Search {
 
 fn Search.new(policy: Policy, total: Total?) -> Search {
   scale = Scale.by_class(policy)
-  refusals = scale.distinct(fitting.demands_of(policy).filter(demand => not demand.should_pass))
-  fit = scale.extended(scale.empty_fit(), refusals) else panic("demands of one kind can't conflict")
+  fit = scale.one_sided(policy, should_pass: false)
   zeros = total.map(threshold => Points { weights: List.filled(policy.headcount, 0), threshold })
   Search { scale, fit, whole: zeros }
 }

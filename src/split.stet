@@ -86,11 +86,9 @@ fn into_several(policy: Policy) -> Split {
 type Search { scale: Scale, joining: Joining, blank: Fit, to_share: List<Demand> }
 
 fn Search.new(policy: Policy, take scale: Scale, joining: Joining) -> Search {
-  demands = scale.distinct(fitting.demands_of(policy))
   shares_approved = joining is :any_test
-  common = demands.filter(demand => demand.should_pass != shares_approved)
-  to_share = demands.filter(demand => demand.should_pass == shares_approved)
-  blank = scale.extended(scale.empty_fit(), common) else panic("demands of one kind can't conflict")
+  blank = scale.one_sided(policy, should_pass: not shares_approved)
+  to_share = scale.distinct(fitting.demands_of_kind(policy, should_pass: shares_approved))
   Search { scale, joining, blank, to_share }
 }
 
