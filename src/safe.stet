@@ -14,45 +14,48 @@ pub fn points_for(book: Rulebook, wanted: Total?) -> Points {
   claim if succeeds and wanted is some(n) { result.threshold == n }
 
   // Nothing is given up for a total that the best points can be converted to.
-  claim if totals.convert_points(best_points(book), book.policy, wanted) returns converted {
-    succeeds and result == converted
+  claim if best_points(book, none) is some(usual) {
+    if totals.convert_points(usual, book.policy, wanted) returns converted {
+      succeeds and result == converted
+    }
   }
 
   claim if fails Unusable(problem) {
     wanted == problem.total and not book.policy.approves(problem.refused)
   }
 
-  totals.convert_points(best_points(book), book.policy, wanted) catch problem {
-    best_out_of(book, problem.total) else fail problem
+  usual = best_points(book, none) else panic("asking for everyone is safe")
+  totals.convert_points(usual, book.policy, wanted) catch problem {
+    best_points(book, problem.total) else fail problem
   }
 }
 
-// The search isn't proved, so whatever it finds is checked here.
-fn best_points(book: Rulebook) -> Points {
-  claim is_safe(result, book.policy)
+// With a total, this chooses among whole points out of it, and returns none if no safe ones pass
+// any group. The search isn't proved, so whatever it finds is checked here.
+fn best_points(book: Rulebook, total: Total?) -> Points? {
+  claim if result is some(found) { is_safe(found, book.policy) }
+  claim if result is some(found) and total is some(n) { found.threshold == n }
 
-  // The search's own points needn't be whole, or treat alike all who have become interchangeable.
-  stricter = Policy.of_teams(book.policy.headcount, groups_to_pass(book, none))
-  :points(found) = solver.solve(stricter) else panic("the search had points for just these groups")
+  teams = groups_to_pass(book, total)
+  if teams.is_empty() { return none }
+
+  found = smallest_passing(teams, book.policy, total)
+    else panic("the search had points for just these groups")
+  if total is some(n) and found.threshold != n { panic("the points have another total") }
   if not found.are_safe_for(book.policy) { panic("the points aren't safe") }
 
   found
 }
 
-// Does the same among whole points out of this total. Returns none if no safe ones pass any group.
-fn best_out_of(book: Rulebook, total: Total) -> Points? {
-  claim if result is some(found) { is_safe(found, book.policy) and found.threshold == total }
+// The search's own points needn't be small, or even whole. Passing only these teams can also make
+// more people interchangeable, who then get equal points unless there's a total.
+fn smallest_passing(teams: [Group], policy: Policy, total: Total?) -> Points? {
+  stricter = Policy.of_teams(policy.headcount, teams)
+  if total is some(n) {
+    return Scale.by_class(policy).points_out_of(fitting.demands_of(stricter), n, :cheapest)
+  }
 
-  teams = groups_to_pass(book, total)
-  if teams.is_empty() { return none }
-
-  // Those who have only now become interchangeable may get unequal points.
-  demands = fitting.demands_of(Policy.of_teams(book.policy.headcount, teams))
-  found = Scale.by_class(book.policy).points_out_of(demands, total, :cheapest)
-    else panic("the search had points for just these groups")
-  if found.threshold != total { panic("the points have another total") }
-  if not found.are_safe_for(book.policy) { panic("the points aren't safe") }
-
+  :points(found) = solver.solve(stricter) else return none
   found
 }
 
@@ -76,8 +79,9 @@ fn groups_to_pass(book: Rulebook, total: Total?) -> List<Group> {
 
 type Search {
   scale: Scale,
-  fit: Fit,        // This fails every refused group, and passes those that are taken.
-  whole: Points?,  // If there's a total, these do the same in whole points out of it.
+  total: Total?,
+  fit: Fit,                     // This fails every refused group, and passes those that are taken.
+  last_fitted: Points? = none,  // These do too, in whole points out of the total.
   taken: Set<Group> = Set(),
   tried: Set<List<Group>> = Set(),  // In a long file, many lines come to the same thing.
 }
@@ -85,8 +89,7 @@ type Search {
 fn Search.new(policy: Policy, total: Total?) -> Search {
   scale = Scale.by_class(policy)
   fit = scale.one_sided(policy, should_pass: false)
-  zeros = total.map(threshold => Points { weights: List.filled(policy.headcount, 0), threshold })
-  Search { scale, fit, whole: zeros }
+  Search { scale, total, fit }
 }
 
 // Takes all of these groups, or none of them.
@@ -96,10 +99,15 @@ fn Search.try_to_pass(edit self, teams: [Group]) {
 
   demands = untaken.map(group => Demand { group, should_pass: true })
   fit = @scale.extended(copy @fit, demands) else return
-  if @whole is some(present) and not untaken.all(group => present.passes(group)) {
-    @whole = @scale.points_out_of(fit.demands, present.threshold, :any) else return
-  }
+  if @total is some(total) { @last_fitted = @fitted_to(total, fit, untaken) else return }
 
   @fit = fit
   @taken.extend(untaken)
+}
+
+// Whole points take much longer to find, so the last ones are kept if they pass the new teams too.
+fn Search.fitted_to(self, total: Total, fit: Fit, new_teams: [Group]) -> Points? {
+  if @last_fitted is some(last) and new_teams.all(group => last.passes(group)) { return last }
+
+  @scale.points_out_of(fit.demands, total, :any)
 }
