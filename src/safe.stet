@@ -1,5 +1,5 @@
 // Finds the best points that pass no refused group, for rules that no points can match.
-import ./fitting { Demand, Fit, Scale }
+import ./weighing { Demand, Relaxation, Scale }
 import ./groups { Group }
 import ./points { Points, is_safe }
 import ./policy { Policy }
@@ -52,7 +52,7 @@ fn best_points(book: Rulebook, total: Total?) -> Points? {
 fn smallest_passing(teams: [Group], policy: Policy, total: Total?) -> Points? {
   stricter = Policy.of_teams(policy.headcount, teams)
   if total is some(n) {
-    return Scale.by_class(policy).points_out_of(fitting.demands_of(stricter), n, :cheapest)
+    return Scale.by_class(policy).points_out_of(weighing.demands_of(stricter), n, :cheapest)
   }
 
   :points(found) = solver.solve(stricter) else return none
@@ -80,7 +80,7 @@ fn groups_to_pass(book: Rulebook, total: Total?) -> List<Group> {
 type Search {
   scale: Scale,
   total: Total?,
-  fit: Fit,                     // This fails every refused group, and passes those that are taken.
+  relaxation: Relaxation,       // This fails every refused group, and passes those that are taken.
   last_fitted: Points? = none,  // These do too, in whole points out of the total.
   taken: Set<Group> = Set(),
   tried: Set<List<Group>> = Set(),  // In a long file, many lines come to the same thing.
@@ -88,8 +88,7 @@ type Search {
 
 fn Search.new(policy: Policy, total: Total?) -> Search {
   scale = Scale.by_class(policy)
-  fit = scale.one_sided(policy, should_pass: false)
-  Search { scale, total, fit }
+  Search { scale, total, relaxation: scale.one_sided(policy, should_pass: false) }
 }
 
 // Takes all of these groups, or none of them.
@@ -98,16 +97,18 @@ fn Search.try_to_pass(edit self, teams: [Group]) {
   if not @tried.add(untaken) { return }
 
   demands = untaken.map(group => Demand { group, should_pass: true })
-  fit = @scale.extended(copy @fit, demands) else return
-  if @total is some(total) { @last_fitted = @fitted_to(total, fit, untaken) else return }
+  relaxation = @scale.extended(copy @relaxation, demands) else return
+  if @total is some(total) {
+    @last_fitted = @fitted_to(total, relaxation, untaken) else return
+  }
 
-  @fit = fit
+  @relaxation = relaxation
   @taken.extend(untaken)
 }
 
 // Whole points take much longer to find, so the last ones are kept if they pass the new teams too.
-fn Search.fitted_to(self, total: Total, fit: Fit, new_teams: [Group]) -> Points? {
+fn Search.fitted_to(self, total: Total, relaxation: Relaxation, new_teams: [Group]) -> Points? {
   if @last_fitted is some(last) and new_teams.all(group => last.passes(group)) { return last }
 
-  @scale.points_out_of(fit.demands, total, :any)
+  @scale.points_out_of(relaxation.demands, total, :any)
 }

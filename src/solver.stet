@@ -1,5 +1,5 @@
 // Turns a policy into points, or into a trade that shows there are none.
-import ./fitting { Scale }
+import ./weighing { Scale }
 import ./groups { Group }
 import ./points { Points, have_right_zeros, is_evenhanded, is_exact, zeros_are_right }
 import ./policy { Policy }
@@ -20,7 +20,7 @@ pub fn solve(policy: Policy) -> Solution {
   }
 
   // If any points work, so do equal ones for interchangeable people: add up their rearrangements.
-  found = Scale.by_class(policy).smallest_points(fitting.demands_of(policy)) catch _ {
+  found = Scale.by_class(policy).smallest_points(weighing.demands_of(policy)) catch _ {
     evidence = trade_between_two(policy) else trade_among_many(policy)
     if not evidence.refutes(policy) { panic("the trade doesn't refute the policy") }
     prove every candidate: Points { not is_exact(candidate, policy) } by {
@@ -54,7 +54,7 @@ fn trade_between_two(policy: Policy) -> Trade? {
 // as refused ones, and has each person in at least as many refused groups as approved ones. Neither
 // surplus is needed, since a refused group stays refused when someone leaves it.
 fn trade_among_many(policy: Policy) -> Trade {
-  demands = fitting.demands_of(policy)
+  demands = weighing.demands_of(policy)
   _ = Scale.by_person(policy).smallest_points(demands) catch contradiction {
     var evidence = Trade { approved: [], refused: [] }
     for index, demand in demands {

@@ -1,6 +1,6 @@
 // Splits a policy that has no points into tests that do.
 import random
-import ./fitting { Demand, Fit, Scale }
+import ./weighing { Demand, Relaxation, Scale }
 import ./groups { Group }
 import ./points { Points, have_right_zeros, reaches_total, zeros_are_right }
 import ./policy { Policy }
@@ -83,12 +83,12 @@ fn into_several(policy: Policy) -> Split {
 
 // If any test is enough, each test has to fail all the refused groups, as `blank` does, and the
 // approved groups are shared out among the tests. If all are needed, it's the other way around.
-type Search { scale: Scale, joining: Joining, blank: Fit, to_share: List<Demand> }
+type Search { scale: Scale, joining: Joining, blank: Relaxation, to_share: List<Demand> }
 
 fn Search.new(policy: Policy, take scale: Scale, joining: Joining) -> Search {
   shares_approved = joining is :any_test
   blank = scale.one_sided(policy, should_pass: not shares_approved)
-  to_share = scale.distinct(fitting.demands_of_kind(policy, should_pass: shares_approved))
+  to_share = scale.distinct(weighing.demands_of_kind(policy, should_pass: shares_approved))
   Search { scale, joining, blank, to_share }
 }
 
@@ -98,9 +98,14 @@ fn Search.two_tests(self) -> Split? {
   @finish([first, second])
 }
 
-// Tries every way to add the remaining demands to one fit or the other. Those that have led to the
-// most dead ends go first, so that a conflict isn't found again under each unrelated choice.
-fn Search.share_out(self, first: Fit, second: Fit, edit dead_ends: [Int]) -> (Fit, Fit)? {
+// Tries every way to add the remaining demands to one relaxation or the other. Those that have led
+// to the most dead ends go first, so that a conflict isn't found again under each unrelated choice.
+fn Search.share_out(
+  self,
+  first: Relaxation,
+  second: Relaxation,
+  edit dead_ends: [Int],
+) -> (Relaxation, Relaxation)? {
   var unmet = List.filled_by(@to_share.size, index => index)
   unmet.retain(index => {
     not @scale.meets(first, @to_share[index]) and not @scale.meets(second, @to_share[index])
@@ -119,10 +124,15 @@ fn Search.share_out(self, first: Fit, second: Fit, edit dead_ends: [Int]) -> (Fi
   none
 }
 
-fn Search.placements(self, first: Fit, second: Fit, index: Int) -> List<(Fit, Fit)> {
-  var pairs = List<(Fit, Fit)>()
-  if @scale.extended(first, [@to_share[index]]) is some(fit) { pairs.push((fit, second)) }
-  if @scale.extended(second, [@to_share[index]]) is some(fit) { pairs.push((first, fit)) }
+fn Search.placements(
+  self,
+  first: Relaxation,
+  second: Relaxation,
+  index: Int,
+) -> List<(Relaxation, Relaxation)> {
+  var pairs = List<(Relaxation, Relaxation)>()
+  if @scale.extended(first, [@to_share[index]]) is some(grown) { pairs.push((grown, second)) }
+  if @scale.extended(second, [@to_share[index]]) is some(grown) { pairs.push((first, grown)) }
   pairs
 }
 
@@ -134,8 +144,8 @@ fn Search.several_tests(self) -> Split? {
   var rng = random.new(0), order = copy @to_share, fewest = try @pack(@to_share)
   for _ in 1..packing_attempts {
     rng.shuffle(edit order)
-    fits = try @pack(order)
-    if fits.size < fewest.size { fewest = fits }
+    relaxations = try @pack(order)
+    if relaxations.size < fewest.size { fewest = relaxations }
   }
 
   @finish(fewest)
@@ -143,20 +153,20 @@ fn Search.several_tests(self) -> Split? {
 
 // Adds each demand to the first test that can take it, or else to a new one. Returns none if, on
 // this scale, a demand can't be met even by a test of its own.
-fn Search.pack(self, demands: [Demand]) -> List<Fit>? {
-  var fits = List<Fit>()
+fn Search.pack(self, demands: [Demand]) -> List<Relaxation>? {
+  var relaxations = List<Relaxation>()
   for demand in demands {
-    if not @add_to_first(edit fits, demand) {
-      fits.push(try @scale.extended(copy @blank, [demand]))
+    if not @add_to_first(edit relaxations, demand) {
+      relaxations.push(try @scale.extended(copy @blank, [demand]))
     }
   }
 
-  fits
+  relaxations
 }
 
-fn Search.add_to_first(self, edit fits: [Fit], demand: Demand) -> Bool {
-  for edit fit in fits {
-    fit = @scale.extended(copy fit, [demand]) else continue
+fn Search.add_to_first(self, edit relaxations: [Relaxation], demand: Demand) -> Bool {
+  for edit relaxation in relaxations {
+    relaxation = @scale.extended(copy relaxation, [demand]) else continue
     return true
   }
 
@@ -164,18 +174,18 @@ fn Search.add_to_first(self, edit fits: [Fit], demand: Demand) -> Bool {
 }
 
 // Gives each test the smallest whole points that do what the other tests leave undone.
-fn Search.finish(self, fits: [Fit]) -> Split {
+fn Search.finish(self, relaxations: [Relaxation]) -> Split {
   var tests = List<Points>()
-  for index in 0..fits.size {
+  for index in 0..relaxations.size {
     own = @to_share.filter(demand => {
       not tests.any(earlier => earlier.passes(demand.group) == demand.should_pass)
-        and not fits[index + 1..].any(later => @scale.meets(later, demand))
+        and not relaxations[index + 1..].any(later => @scale.meets(later, demand))
     })
 
     if own.is_empty() { continue }
 
     found = @scale.smallest_points(own + copy @blank.demands) catch _ {
-      panic("this test's fit meets all of these demands")
+      panic("this test's relaxation meets all of these demands")
     }
 
     tests.push(found)

@@ -1,6 +1,6 @@
 // Converts an answer to a passing total that the user chose, or leaves it alone if they chose none.
 // Rounding up can lift a refused group over the total, so rounded points are always checked.
-import ./fitting { Scale }
+import ./weighing { Scale }
 import ./groups { Group }
 import ./points { Points, is_evenhanded, is_exact, is_safe, reaches_total, zeros_are_right }
 import ./policy { Policy }
@@ -148,7 +148,7 @@ fn equivalent(found: Points, policy: Policy, total: Total) -> Points? {
   if agree(rounded, found, policy) { return rounded }
 
   own = Policy.of_teams(policy.headcount, policy.groups_where(group => found.passes(group)))
-  smallest = try Scale.by_class(own).points_out_of(fitting.demands_of(own), total, :cheapest)
+  smallest = try Scale.by_class(own).points_out_of(weighing.demands_of(own), total, :cheapest)
 
   // The search isn't proved, so whatever it finds is checked here.
   if smallest.threshold != total { panic("the converted points have another total") }

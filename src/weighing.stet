@@ -1,4 +1,4 @@
-// Finds the smallest points that pass some groups and fail others.
+// Finds points that pass some groups and fail others, by linear programming.
 import ./groups { Group, Headcount }
 import ./points { Points }
 import ./policy { Policy }
@@ -69,25 +69,31 @@ fn Scale.constraint(self, demand: Demand) -> Constraint {
 
 // Demands that are known to be compatible, with fractional points that meet them. Adding one more
 // is much quicker than starting again.
-pub type Fit { pub readonly demands: List<Demand>, constraints: List<Constraint>, vertex: Vertex }
+pub type Relaxation {
+  pub readonly demands: List<Demand>,
+  constraints: List<Constraint>,
+  vertex: Vertex,
+}
 
 // A search starts from points that pass every approved group, or else fail every refused one.
-pub fn Scale.one_sided(self, policy: Policy, should_pass: Bool) -> Fit {
-  empty = Fit { demands: [], constraints: [], vertex: Vertex.origin(@costs()) }
+pub fn Scale.one_sided(self, policy: Policy, should_pass: Bool) -> Relaxation {
+  empty = Relaxation { demands: [], constraints: [], vertex: Vertex.origin(@costs()) }
   @extended(empty, @distinct(demands_of_kind(policy, should_pass)))
     else panic("demands of one kind can't conflict")
 }
 
 // Returns none if no points meet both the old demands and the new ones.
-pub fn Scale.extended(self, take fit: Fit, demands: [Demand]) -> Fit? {
-  fit.demands.extend(demands)
-  fit.constraints.append(demands.map(demand => @constraint(demand)))
-  fit.vertex.satisfy(fit.constraints) catch _ { return none }
-  fit
+pub fn Scale.extended(self, take relaxation: Relaxation, demands: [Demand]) -> Relaxation? {
+  relaxation.demands.extend(demands)
+  relaxation.constraints.append(demands.map(demand => @constraint(demand)))
+  relaxation.vertex.satisfy(relaxation.constraints) catch _ { return none }
+  relaxation
 }
 
-// Whether the fit's present points meet a demand, even one that they weren't asked to.
-pub fn Scale.meets(self, fit: Fit, demand: Demand) -> Bool { fit.vertex.meets(@constraint(demand)) }
+// Whether the relaxation's present points meet a demand, even one that they weren't asked to.
+pub fn Scale.meets(self, relaxation: Relaxation, demand: Demand) -> Bool {
+  relaxation.vertex.meets(@constraint(demand))
+}
 
 test "a tier's points count once for each of its members" {
   scale = Scale { headcount: 4, tiers: [0b0001, 0b1110] }
