@@ -54,7 +54,7 @@ fn answer_for(book: Rulebook, wants_safe: Bool, total: Total?) -> (Text, u8) {
   // Every test that's reported needs the chosen total.
   claim before report.of_points(_, shown) { total is none or total == shown.threshold }
   claim before report.of_safe_points(_, _, shown) { total is none or total == shown.threshold }
-  claim before report.of_impossible(_, _, shown) {
+  claim before report.of_split(_, _, shown) {
     total is none or every part in shown.tests { total == part.threshold }
   }
 
@@ -69,7 +69,7 @@ fn answer_for(book: Rulebook, wants_safe: Bool, total: Total?) -> (Text, u8) {
     }
     :impossible(evidence) => {
       suggestion = totals.convert_split(split.suggest(book.policy), book.policy, total)
-      (report.of_impossible(book, evidence, suggestion), exit_no_points)
+      (report.of_split(book, evidence, suggestion), exit_no_points)
     }
   }
 }

@@ -17,7 +17,7 @@ pub fn of_points(book: Rulebook, found: Points) -> Text {
   (remarks_on_people(book) + [heading, points_table(book, ["Points"], [found])]).join("\n")
 }
 
-pub fn of_impossible(book: Rulebook, evidence: Trade, suggestion: Split) -> Text {
+pub fn of_split(book: Rulebook, evidence: Trade, suggestion: Split) -> Text {
   proved require is_failing_trade(evidence, book.policy)
   proved require is_exact_split(suggestion, book.policy)
   proved require zeros_are_right(suggestion.tests, book.policy)

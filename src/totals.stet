@@ -51,7 +51,8 @@ pub fn convert_points(found: Points, policy: Policy, wanted: Total?) -> Points {
       and not policy.approves(problem.refused)
   }
 
-  // No total changes who can approve.
+  // Converted points pass the same groups as before. Where safe points can't be converted,
+  // safe.stet fits others to the total, and those may pass different groups.
   claim if succeeds { pass_the_same(result, found, policy) }
   claim if succeeds and is_exact(found, policy) { is_exact(result, policy) }
   claim if succeeds and is_safe(found, policy) { is_safe(result, policy) }
@@ -80,7 +81,7 @@ pub fn convert_split(found: Split, policy: Policy, wanted: Total?) -> Split {
     wanted == problem.total and not policy.approves(problem.refused)
   }
 
-  // No total changes who can approve.
+  // A converted split still matches the rules.
   claim if succeeds {
     is_exact_split(result, policy) and zeros_are_right(result.tests, policy)
   }

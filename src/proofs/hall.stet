@@ -121,6 +121,8 @@ spec fn meets_all(combined: [Need], group: Group, extra: Group, margin: Int) -> 
   }
 }
 
+// `every margin: Int` would cover only 64 bits, and `combining_one_more` needs a larger margin than
+// any that it's given. An Int in a spec type has no limit.
 spec data Margin { people: Int }
 
 spec fn are_combinations(combined: [Need], needs: [Need]) -> Bool {
