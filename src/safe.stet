@@ -1,11 +1,11 @@
 // Finds the best points that pass no refused group, for rules that no points can match.
-import ./weighing { Demand, Relaxation, Scale }
 import ./groups { Group }
 import ./points { Points, is_safe }
 import ./policy { Policy }
 import ./rulebook { Rulebook }
 import ./solver
 import ./totals { Total, Unusable }
+import ./weighing { Demand, Relaxation, Scale }
 
 // Converts the best points to the wanted total. If that fails, it settles for the best that fit.
 pub fn points_for(book: Rulebook, wanted: Total?) -> Points {

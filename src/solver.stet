@@ -1,9 +1,9 @@
 // Turns a policy into points, or into a trade that shows there are none.
-import ./weighing { Scale }
 import ./groups { Group }
 import ./points { Points, have_right_zeros, is_evenhanded, is_exact, zeros_are_right }
 import ./policy { Policy }
 import ./trade { Trade, is_failing_trade, trade_rules_out }
+import ./weighing { Scale }
 
 pub type Solution = points(Points) | impossible(Trade)
 

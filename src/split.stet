@@ -1,9 +1,9 @@
 // Splits a policy that has no points into tests that do.
 import random
-import ./weighing { Demand, Relaxation, Scale }
 import ./groups { Group }
 import ./points { Points, have_right_zeros, reaches_total, zeros_are_right }
 import ./policy { Policy }
+import ./weighing { Demand, Relaxation, Scale }
 
 // Which of the tests a proposal has to pass.
 pub type Joining = any_test | every_test

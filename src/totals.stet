@@ -1,10 +1,10 @@
 // Converts an answer to a passing total that the user chose, or leaves it alone if they chose none.
 // Rounding up can lift a refused group over the total, so rounded points are always checked.
-import ./weighing { Scale }
 import ./groups { Group }
 import ./points { Points, is_evenhanded, is_exact, is_safe, reaches_total, zeros_are_right }
 import ./policy { Policy }
 import ./split { Split, is_exact_split }
+import ./weighing { Scale }
 
 pub type Total = Int where 1 <= it <= 10_000  // The owner chose this limit.
 
