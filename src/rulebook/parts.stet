@@ -4,8 +4,9 @@ part of rulebook
 // A phrase such as "Sato", "2 of managers" or "all three section heads", once it's been looked up.
 data Part { line_number: Int, phrase: Item, subject: Subject }
 
-// What a phrase refers to, going by the lines above it.
-type Subject = person(Person) | role(Reading) | unknown
+// What a phrase refers to, going by the lines above it. Every part is kept until the file ends, so
+// a reading goes behind a pointer to keep the other cases small.
+type Subject = person(Person) | role(Frozen<Reading>) | unknown
 
 fn Draft.read_part(self, line_number: Int, phrase: Item) -> Part {
   claim if result.need() returns need { asks_for(self, phrase, need) }
@@ -19,7 +20,7 @@ fn Draft.read_part(self, line_number: Int, phrase: Item) -> Part {
 
 fn Draft.subject_of(self, key: Str) -> Subject {
   if @find_person(key) is some(person) { return :person(person) }
-  if @first_reading(key) is some(reading) { return :role(reading) }
+  if @first_reading(key) is some(reading) { return :role(Frozen.of(reading)) }
 
   :unknown
 }
